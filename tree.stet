@@ -1,0 +1,102 @@
+// A balanced (AVL) tree of dated changes, in order of time and then of key. Each node keeps the
+// total of its subtree, so a running total takes one walk from the root.
+//
+// The tree knows nothing of limits. Its totals are i128s, since many changes that share a time can
+// add up to more than an Int holds before the rest cancel them.
+
+// A gain, or if the change is negative a loss, that counts from its time on.
+pub data Entry<K> { key: K, time: Int, change: Int }
+
+pub type Tree<K> = empty | node(Node<K>)
+
+pub type Node<K> { left: Tree<K>, entry: Entry<K>, right: Tree<K>, height: Int, total: i128 }
+
+fn Entry.precedes<K: Ordered>(self, other: Entry<K>) -> Bool {
+  @time < other.time or (@time == other.time and @key < other.key)
+}
+
+fn Tree.height(self) -> Int {
+  if self is :node(node) { node.height } else { 0 }
+}
+
+fn Tree.total(self) -> i128 {
+  if self is :node(node) { node.total } else { 0 }
+}
+
+// The sum of the changes at or before a time.
+pub fn Tree.total_at(self, time: Int) -> i128 {
+  :node(node) = self else return 0
+  if time < node.entry.time { return node.left.total_at(time) }
+  node.left.total() + node.entry.change + node.right.total_at(time)
+}
+
+// The entries from one time to another, including both, in order.
+pub fn Tree.between<K: Copy + Owned>(self, from: Int, to: Int) -> List<Entry<K>> {
+  var found = List<Entry<K>>()
+  @collect(from, to, edit found)
+  found
+}
+
+fn Tree.collect<K: Copy + Owned>(self, from: Int, to: Int, edit found: List<Entry<K>>) {
+  :node(node) = self else return
+  if from <= node.entry.time { node.left.collect(from, to, edit found) }
+  if from <= node.entry.time <= to { found.push(node.entry) }
+  if node.entry.time <= to { node.right.collect(from, to, edit found) }
+}
+
+// Adds an entry, whose key mustn't be in the tree already.
+pub fn Tree.insert<K: Ordered + Owned>(edit self, take entry: Entry<K>) {
+  :node(node) = edit self else {
+    total = entry.change
+    self = :node(Node { left: :empty, entry, right: :empty, height: 1, total })
+    return
+  }
+
+  if entry.precedes(node.entry) { node.left.insert(entry) } else { node.right.insert(entry) }
+  node.rebalance()
+}
+
+// Mends a node after one of its children has changed, and grown or shrunk by at most one level.
+fn Node.rebalance<K: Owned>(edit self) {
+  if @left.height() > @right.height() + 1 {
+    if edit @left is :node(child) and child.right.height() > child.left.height() {
+      child.rotate_left()
+    }
+
+    @rotate_right()
+  } else if @right.height() > @left.height() + 1 {
+    if edit @right is :node(child) and child.left.height() > child.right.height() {
+      child.rotate_right()
+    }
+
+    @rotate_left()
+  } else {
+    @refresh()
+  }
+}
+
+// Raises the right child into this node's place.
+fn Node.rotate_left<K: Owned>(edit self) {
+  :node(child) = take replace(edit @right, :empty) else panic("the taller side has a node")
+  var lowered = replace(edit self, child)
+  lowered.right = replace(edit @left, :empty)
+  lowered.refresh()
+  @left = :node(lowered)
+  @refresh()
+}
+
+// Raises the left child into this node's place.
+fn Node.rotate_right<K: Owned>(edit self) {
+  :node(child) = take replace(edit @left, :empty) else panic("the taller side has a node")
+  var lowered = replace(edit self, child)
+  lowered.left = replace(edit @right, :empty)
+  lowered.refresh()
+  @right = :node(lowered)
+  @refresh()
+}
+
+// Works out what the node keeps about its subtree, from what its children keep.
+fn Node.refresh(edit self) {
+  @height = max(@left.height(), @right.height()) + 1
+  @total = @left.total() + @entry.change + @right.total()
+}

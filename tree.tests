@@ -1,0 +1,53 @@
+// With so few times, entries often share one.
+type Day = Int where 0 <= it <= 7
+type Small = Int where -9 <= it <= 9
+
+// Each entry's key is its position in the list.
+fn numbered(changes: [(Day, Small)]) -> List<Entry<Int>> {
+  List.filled_by(changes.size, key => Entry<Int> {
+    key,
+    time: changes[key].0,
+    change: changes[key].1,
+  })
+}
+
+fn tree_of(entries: [Entry<Int>]) -> Tree<Int> {
+  var tree: Tree<Int> = :empty
+  for entry in entries { tree.insert(entry) }
+  tree
+}
+
+fn plain_total(entries: [Entry<Int>], time: Int) -> Int {
+  entries.filter(entry => entry.time <= time).sum(entry => entry.change)
+}
+
+// Measures the tree without trusting its stored heights, and expects every node to be balanced.
+fn balanced_height(tree: Tree<Int>) -> Int {
+  :node(node) = tree else return 0
+  left = balanced_height(node.left)
+  right = balanced_height(node.right)
+  expect (left - right).abs() <= 1
+  max(left, right) + 1
+}
+
+fn expect_holds(tree: Tree<Int>, entries: [Entry<Int>]) {
+  expect balanced_height(tree) == tree.height()
+  in_order = entries.sorted_by(entry => (entry.time, entry.key))
+  for from in -1..=8 {
+    expect tree.total_at(from) == plain_total(entries, from)
+    for to in -1..=8 {
+      expect tree.between(from, to) == in_order.filter(entry => from <= entry.time <= to)
+    }
+  }
+}
+
+test "a tree holds what was inserted, in order" (changes: List<(Day, Small)>) {
+  entries = numbered(changes)
+  expect_holds(tree_of(entries), entries)
+}
+
+test "entries that arrive in order, or in reverse, leave it balanced" {
+  direction = each(1, -1)
+  entries = List.filled_by(1000, key => Entry<Int> { key, time: key * direction, change: 1 })
+  expect balanced_height(tree_of(entries)) == 10
+}
