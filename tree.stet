@@ -56,6 +56,36 @@ pub fn Tree.insert<K: Ordered + Owned>(edit self, take entry: Entry<K>) {
   node.rebalance()
 }
 
+// Removes an entry, which has to be in the tree.
+pub fn Tree.remove<K: Ordered + Owned>(edit self, entry: Entry<K>) {
+  :node(node) = edit self else panic("the entry is in the tree")
+  if entry.precedes(node.entry) {
+    node.left.remove(entry)
+  } else if node.entry.precedes(entry) {
+    node.right.remove(entry)
+  } else if node.right is :empty {
+    self = replace(edit node.left, :empty)
+    return
+  } else {
+    node.entry = node.right.pop_first()
+  }
+
+  node.rebalance()
+}
+
+fn Tree.pop_first<K: Owned>(edit self) -> Entry<K> {
+  :node(node) = edit self else panic("the tree has an entry")
+  if node.left is :node(_) {
+    first = node.left.pop_first()
+    node.rebalance()
+    return first
+  }
+
+  rest = replace(edit node.right, :empty)
+  :node(first) = take replace(edit self, rest) else panic("the tree has an entry")
+  first.entry
+}
+
 // Mends a node after one of its children has changed, and grown or shrunk by at most one level.
 fn Node.rebalance<K: Owned>(edit self) {
   if @left.height() > @right.height() + 1 {

@@ -51,3 +51,24 @@ test "entries that arrive in order, or in reverse, leave it balanced" {
   entries = List.filled_by(1000, key => Entry<Int> { key, time: key * direction, change: 1 })
   expect balanced_height(tree_of(entries)) == 10
 }
+
+test "entries can be removed in any order" (changes: List<(Day, Small)>, picks: List<u8>) {
+  var entries = numbered(changes), tree = tree_of(entries)
+  for pick in picks {
+    if entries.is_empty() { break }
+    tree.remove(entries.remove(Int(pick) % entries.size))
+    expect_holds(tree, entries)
+  }
+}
+
+test "a large tree stays balanced as it empties" {
+  stride = each(1, 137, 299)
+  entries = List.filled_by(300, key => Entry<Int> { key, time: key * 7 % 50, change: key })
+  var tree = tree_of(entries)
+  for step in 0..300 {
+    tree.remove(entries[step * stride % 300])
+    expect balanced_height(tree) == tree.height()
+  }
+
+  expect tree is :empty
+}
