@@ -1,15 +1,47 @@
 // A balanced (AVL) tree of dated changes, in order of time and then of key. Each node keeps the
-// total of its subtree, so a running total takes one walk from the root.
+// lowest and highest running totals of its subtree, so a question about any stretch of time only
+// has to walk down the two edges of that stretch.
 //
 // The tree knows nothing of limits. Its totals are i128s, since many changes that share a time can
 // add up to more than an Int holds before the rest cancel them.
+
+import ./span { Span }
 
 // A gain, or if the change is negative a loss, that counts from its time on.
 pub data Entry<K> { key: K, time: Int, change: Int }
 
 pub type Tree<K> = empty | node(Node<K>)
 
-pub type Node<K> { left: Tree<K>, entry: Entry<K>, right: Tree<K>, height: Int, total: i128 }
+pub type Node<K> {
+  left: Tree<K>,
+  entry: Entry<K>,
+  right: Tree<K>,
+
+  // The rest describe the whole subtree, as if it had no other entries around it.
+  height: Int,
+  total: i128,
+  first_time: Int,
+  last_time: Int,
+
+  // The lowest and highest running totals from first_time to just before last_time, or none if
+  // those are the same time. It leaves out last_time because entries outside the subtree may share
+  // it, and a total that counts only some of a time's changes is never a real level.
+  inner: Span?,
+}
+
+fn Node.leaf<K: Owned>(take entry: Entry<K>) -> Node<K> {
+  (time, total) = (entry.time, entry.change)
+  Node {
+    left: :empty,
+    entry,
+    right: :empty,
+    height: 1,
+    total,
+    first_time: time,
+    last_time: time,
+    inner: none,
+  }
+}
 
 fn Entry.precedes<K: Ordered>(self, other: Entry<K>) -> Bool {
   @time < other.time or (@time == other.time and @key < other.key)
@@ -27,7 +59,36 @@ fn Tree.total(self) -> i128 {
 pub fn Tree.total_at(self, time: Int) -> i128 {
   :node(node) = self else return 0
   if time < node.entry.time { return node.left.total_at(time) }
-  node.left.total() + node.entry.change + node.right.total_at(time)
+  node.total_through_entry() + node.right.total_at(time)
+}
+
+// What comes before the right child, and so is added to each of its running totals.
+fn Node.total_through_entry(self) -> i128 { @left.total() + @entry.change }
+
+// The lowest and highest running totals from one time to another, including both.
+pub fn Tree.extremes(self, from: Int, to: Int) -> Span {
+  require from <= to
+
+  :node(node) = self else return Span.only(0)
+  covers_inner = from <= node.first_time and (node.last_time <= to or node.last_time - 1 == to)
+  if covers_inner { node.bounds(from, to) } else { node.extremes_of_children(from, to) }
+}
+
+fn Node.extremes_of_children(self, from: Int, to: Int) -> Span {
+  require from <= to
+
+  if to < @entry.time { return @left.extremes(from, to) }
+  later = @right.extremes(max(from, @entry.time), to).shifted(@total_through_entry())
+  if from < @entry.time { @left.extremes(from, @entry.time - 1).joined(later) } else { later }
+}
+
+// A span that has every running total from one time to another, found without visiting a child.
+// It's exact if those times cover all that `inner` does.
+fn Node.bounds(self, from: Int, to: Int) -> Span {
+  var span = @inner else Span.only(if from < @first_time { 0 } else { @total })
+  if from < @first_time { span = span.joined(Span.only(0)) }
+  if to >= @last_time { span = span.joined(Span.only(@total)) }
+  span
 }
 
 // The entries from one time to another, including both, in order.
@@ -47,8 +108,7 @@ fn Tree.collect<K: Copy + Owned>(self, from: Int, to: Int, edit found: List<Entr
 // Adds an entry, whose key mustn't be in the tree already.
 pub fn Tree.insert<K: Ordered + Owned>(edit self, take entry: Entry<K>) {
   :node(node) = edit self else {
-    total = entry.change
-    self = :node(Node { left: :empty, entry, right: :empty, height: 1, total })
+    self = :node(Node.leaf(entry))
     return
   }
 
@@ -128,5 +188,14 @@ fn Node.rotate_right<K: Owned>(edit self) {
 // Works out what the node keeps about its subtree, from what its children keep.
 fn Node.refresh(edit self) {
   @height = max(@left.height(), @right.height()) + 1
-  @total = @left.total() + @entry.change + @right.total()
+  @total = @total_through_entry() + @right.total()
+  @first_time = if @left is :node(child) { child.first_time } else { @entry.time }
+  @last_time = if @right is :node(child) { child.last_time } else { @entry.time }
+
+  // These times cover each child's `inner`, so this goes no deeper than the children.
+  @inner = if @first_time < @last_time {
+    @extremes_of_children(@first_time, @last_time - 1)
+  } else {
+    none
+  }
 }

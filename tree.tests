@@ -38,6 +38,13 @@ fn expect_holds(tree: Tree<Int>, entries: [Entry<Int>]) {
     for to in -1..=8 {
       expect tree.between(from, to) == in_order.filter(entry => from <= entry.time <= to)
     }
+
+    var span = Span.only(plain_total(entries, from))
+    for to in from..=8 {
+      total = plain_total(entries, to)
+      span = Span { low: min(span.low, total), high: max(span.high, total) }
+      expect tree.extremes(from, to) == span
+    }
   }
 }
 
@@ -71,4 +78,14 @@ test "a large tree stays balanced as it empties" {
   }
 
   expect tree is :empty
+}
+
+test "changes at the same time count together, wherever the tree splits them" {
+  entries = List.filled_by(100, key => Entry<Int> {
+    key,
+    time: 3,
+    change: if key < 50 { Int.max_value() } else { -Int.max_value() },
+  })
+
+  expect tree_of(entries).extremes(Int.min_value(), Int.max_value()) == Span.only(0)
 }
