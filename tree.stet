@@ -82,6 +82,39 @@ fn Node.extremes_of_children(self, from: Int, to: Int) -> Span {
   if from < @entry.time { @left.extremes(from, @entry.time - 1).joined(later) } else { later }
 }
 
+// The first time, from one time to another, at which the running total is outside a span.
+pub fn Tree.first_outside(self, from: Int, to: Int, allowed: Span) -> Int? {
+  require from <= to
+
+  :node(node) = self else return if allowed.has(0) { none } else { from }
+  if allowed.contains(node.bounds(from, to)) { return none }
+
+  time = node.entry.time
+  if from < time and node.left.first_outside(from, min(to, time - 1), allowed) is some(found) {
+    return found
+  }
+
+  if to < time { return none }
+  node.right.first_outside(max(from, time), to, allowed.shifted(-node.total_through_entry()))
+}
+
+// The last time, from one time to another, at which the running total is outside a span.
+pub fn Tree.last_outside(self, from: Int, to: Int, allowed: Span) -> Int? {
+  require from <= to
+
+  :node(node) = self else return if allowed.has(0) { none } else { to }
+  if allowed.contains(node.bounds(from, to)) { return none }
+
+  time = node.entry.time
+  allowed_later = allowed.shifted(-node.total_through_entry())
+  if time <= to and node.right.last_outside(max(from, time), to, allowed_later) is some(found) {
+    return found
+  }
+
+  if time <= from { return none }
+  node.left.last_outside(from, min(to, time - 1), allowed)
+}
+
 // A span that has every running total from one time to another, found without visiting a child.
 // It's exact if those times cover all that `inner` does.
 fn Node.bounds(self, from: Int, to: Int) -> Span {

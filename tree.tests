@@ -89,3 +89,17 @@ test "changes at the same time count together, wherever the tree splits them" {
 
   expect tree_of(entries).extremes(Int.min_value(), Int.max_value()) == Span.only(0)
 }
+
+test "the searches find what a scan finds" (changes: List<(Day, Small)>, low: Small, width: Day) {
+  entries = numbered(changes)
+  tree = tree_of(entries)
+  allowed = Span { low, high: low + 3 * width }
+  for from in -1..=8 {
+    var outside = List<Int>()
+    for to in from..=8 {
+      if not (allowed.low <= plain_total(entries, to) <= allowed.high) { outside.push(to) }
+      expect tree.first_outside(from, to, allowed) == outside.first()
+      expect tree.last_outside(from, to, allowed) == outside.last()
+    }
+  }
+}
