@@ -3,12 +3,16 @@
 // has to walk down the two edges of that stretch.
 //
 // The tree knows nothing of limits. Its totals are i128s, since many changes that share a time can
-// add up to more than an Int holds before the rest cancel them.
+// add up to far more than any level before the rest cancel them.
 
 import ./span { Span }
 
+// A change in the level. It's wider than an Int so that it can take a level from any Int to any
+// other, and one unit past it.
+pub type Amount = i128 where -(1 << 64) <= it <= 1 << 64
+
 // A gain, or if the change is negative a loss, that counts from its time on.
-pub data Entry<K> { key: K, time: Int, change: Int }
+pub data Entry<K> { key: K, time: Int, change: Amount }
 
 pub type Tree<K> = empty | node(Node<K>)
 

@@ -17,7 +17,7 @@ fn tree_of(entries: [Entry<Int>]) -> Tree<Int> {
   tree
 }
 
-fn plain_total(entries: [Entry<Int>], time: Int) -> Int {
+fn plain_total(entries: [Entry<Int>], time: Int) -> i128 {
   entries.filter(entry => entry.time <= time).sum(entry => entry.change)
 }
 
