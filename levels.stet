@@ -1,4 +1,97 @@
 // An ordered map of dated gains and losses, whose running level stays between a floor and a
 // ceiling.
+//
+// A time is an Int in any unit. The level at a time is the opening level plus every change at or
+// before that time, so changes at the same time count together.
 
 pub module
+
+import ./forecast
+import ./ledger { Dated, Ledger }
+import ./span { Span }
+import ./tree
+
+// A gain, or a loss if it's negative. Any Int is one.
+pub type Amount = tree.Amount
+
+// A key, a time and a change.
+pub type Entry<K> = tree.Entry<K>
+
+// The level may touch either limit.
+pub data Limits { floor: Int, ceiling: Int }
+
+pub type Plan<K: Key + Ordered + Copy + Owned> {
+  pub readonly limits: Limits,
+  pub readonly opening: Int,
+  ledger: Ledger<K>,
+}
+
+// The opening level isn't within the limits. No level is, if the floor is above the ceiling.
+pub data BadOpening { limits: Limits, opening: Int }
+
+BadOpening is Shown {
+  fn text(self) -> Text {
+    "the opening level {@opening} isn't between the floor {@limits.floor} and the ceiling {@limits.ceiling}"
+  }
+}
+
+// The first time at which an edit would break a limit, and the level that it would leave there.
+pub data Breach { time: Int, level: i128 }
+
+pub type Refusal<K> = below_floor(Breach) | above_ceiling(Breach) | duplicate_key(K)
+
+Refusal<K: Shown> is Shown {
+  fn text(self) -> Text {
+    match self {
+      :below_floor(breach) =>
+        "the level would be {breach.level} at time {breach.time}, below the floor"
+      :above_ceiling(breach) =>
+        "the level would be {breach.level} at time {breach.time}, above the ceiling"
+      :duplicate_key(key) => "there's already an entry with the key {key}"
+    }
+  }
+}
+
+// A plan with no entries, whose level is the opening level at every time.
+pub fn Plan.new(limits: Limits, opening: Int = 0) -> Plan<K> fails BadOpening {
+  if not (limits.floor <= opening <= limits.ceiling) { fail BadOpening { limits, opening } }
+  Plan { limits, opening, ledger: Ledger.new() }
+}
+
+// The number of entries.
+pub fn Plan.size(self) -> Size { @ledger.by_key.size }
+
+pub fn Plan.get(self, key: K) -> Entry<K>? {
+  dated = try @ledger.by_key.get(key)
+  dated.with_key(key)
+}
+
+// Every entry, in order of time and then of key.
+pub fn Plan.entries(self) -> List<Entry<K>> { @entries_between(Int.min_value(), Int.max_value()) }
+
+// The entries from one time to another, including both, in order of time and then of key.
+pub fn Plan.entries_between(self, from: Int, to: Int) -> List<Entry<K>> {
+  @ledger.by_time.between(from, to)
+}
+
+// The level at a time, counting all of that time's changes.
+pub fn Plan.level_at(self, time: Int) -> Int { Int(@opening + @ledger.by_time.total_at(time)) }
+
+// Adds an entry under a new key.
+pub fn Plan.add(edit self, key: K, time: Int, change: Amount) fails Refusal<K> {
+  if @ledger.by_key.has(key) { fail :duplicate_key(key) }
+  @check_limits([forecast.Shift { time, amount: change }])
+  @ledger.set(key, Dated { time, change })
+}
+
+fn Plan.check_limits(self, take shifts: List<forecast.Shift>) fails Refusal<K> {
+  (time, total) = forecast.first_breach(@ledger.by_time, @allowed_totals(), shifts) else return
+  breach = Breach { time, level: @opening + total }
+  if breach.level < @limits.floor { fail :below_floor(breach) }
+  fail :above_ceiling(breach)
+}
+
+// The tree's totals leave out the opening level, so the limits on them do too.
+fn Plan.allowed_totals(self) -> Span {
+  Span { low: i128(@limits.floor) - @opening, high: i128(@limits.ceiling) - @opening }
+}
