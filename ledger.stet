@@ -1,5 +1,6 @@
 // A plan's entries, kept both by key and by time. It knows nothing of limits.
 
+import ./forecast { Shift }
 import ./tree { Amount, Entry, Tree }
 
 // An entry without its key.
@@ -10,10 +11,39 @@ pub type Ledger<K: Key + Ordered + Copy + Owned> {
   pub readonly by_time: Tree<K>,
 }
 
+// Edits that haven't been made yet: the entry, or none, that each key they touch would be left
+// with.
+pub type Draft<K: Key> = Map<K, Dated?>
+
 pub fn Ledger.new() -> Ledger<K> { Ledger { by_key: Map(), by_time: :empty } }
 
+// The entry that a key would have if the draft were committed.
+pub fn Ledger.get_after(self, draft: Draft<K>, key: K) -> Dated? {
+  if draft.get(key) is some(drafted) { drafted } else { try @by_key.get(key) }
+}
+
+// How committing the draft would move the running totals.
+pub fn Ledger.shifts(self, draft: Draft<K>) -> List<Shift> {
+  var shifts = List<Shift>()
+  for key, drafted in draft {
+    if @by_key.get(key) is some(before) {
+      shifts.push(Shift { time: before.time, amount: -before.change })
+    }
+
+    if drafted is some(after) {
+      shifts.push(Shift { time: after.time, amount: after.change })
+    }
+  }
+
+  shifts
+}
+
+pub fn Ledger.commit(edit self, draft: Draft<K>) {
+  for key, drafted in draft { @set(key, drafted) }
+}
+
 // Gives a key a new entry, or none, in place of any that it had.
-pub fn Ledger.set(edit self, key: K, dated: Dated?) {
+fn Ledger.set(edit self, key: K, dated: Dated?) {
   if @by_key.swap_remove(key) is some(before) { @by_time.remove(before.with_key(key)) }
   if dated is some(after) {
     @by_key[key] = after

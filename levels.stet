@@ -7,7 +7,7 @@
 pub module
 
 import ./forecast
-import ./ledger { Dated, Ledger }
+import ./ledger { Dated, Draft, Ledger }
 import ./span { Span }
 import ./tree
 
@@ -26,6 +26,9 @@ pub type Plan<K: Key + Ordered + Copy + Owned> {
   ledger: Ledger<K>,
 }
 
+// One step of a batch. Each case does what the method of the same name does.
+pub type Edit<K> = add(K, Int, Amount) | remove(K) | reschedule(K, Int)
+
 // The opening level isn't within the limits. No level is, if the floor is above the ceiling.
 pub data BadOpening { limits: Limits, opening: Int }
 
@@ -38,7 +41,11 @@ BadOpening is Shown {
 // The first time at which an edit would break a limit, and the level that it would leave there.
 pub data Breach { time: Int, level: i128 }
 
-pub type Refusal<K> = below_floor(Breach) | above_ceiling(Breach) | duplicate_key(K)
+pub type Refusal<K> =
+  | below_floor(Breach)
+  | above_ceiling(Breach)
+  | duplicate_key(K)
+  | unknown_key(K)
 
 Refusal<K: Shown> is Shown {
   fn text(self) -> Text {
@@ -48,6 +55,7 @@ Refusal<K: Shown> is Shown {
       :above_ceiling(breach) =>
         "the level would be {breach.level} at time {breach.time}, above the ceiling"
       :duplicate_key(key) => "there's already an entry with the key {key}"
+      :unknown_key(key) => "there's no entry with the key {key}"
     }
   }
 }
@@ -79,12 +87,52 @@ pub fn Plan.level_at(self, time: Int) -> Int { Int(@opening + @ledger.by_time.to
 
 // Adds an entry under a new key.
 pub fn Plan.add(edit self, key: K, time: Int, change: Amount) fails Refusal<K> {
-  if @ledger.by_key.has(key) { fail :duplicate_key(key) }
-  @check_limits([forecast.Shift { time, amount: change }])
-  @ledger.set(key, Dated { time, change })
+  @apply([:add(key, time, change)])
 }
 
-fn Plan.check_limits(self, take shifts: List<forecast.Shift>) fails Refusal<K> {
+// Removes an entry. That can be refused too, if later entries depend on it.
+pub fn Plan.remove(edit self, key: K) fails Refusal<K> { @apply([:remove(key)]) }
+
+// Moves an entry to another time.
+pub fn Plan.reschedule(edit self, key: K, time: Int) fails Refusal<K> {
+  @apply([:reschedule(key, time)])
+}
+
+// Makes all of the edits, or none. Each edit sees the keys that those before it leave, and the
+// first to misuse a key is reported. The limits only apply to the plan that the whole batch leaves.
+pub fn Plan.apply(edit self, edits: [Edit<K>]) fails Refusal<K> {
+  draft = @draft(edits)
+  @check_limits(draft)
+  @ledger.commit(draft)
+}
+
+// Fails exactly as `apply` would, but never changes the plan.
+pub fn Plan.check(self, edits: [Edit<K>]) fails Refusal<K> { @check_limits(@draft(edits)) }
+
+fn Plan.draft(self, edits: [Edit<K>]) -> Draft<K> fails Refusal<K> {
+  var draft = Draft<K>()
+  for step in edits {
+    match step {
+      :add(key, time, change) => {
+        if @ledger.get_after(draft, key) is not none { fail :duplicate_key(key) }
+        draft[key] = Dated { time, change }
+      }
+      :remove(key) => {
+        if @ledger.get_after(draft, key) is none { fail :unknown_key(key) }
+        draft[key] = none
+      }
+      :reschedule(key, time) => {
+        dated = @ledger.get_after(draft, key) else fail :unknown_key(key)
+        draft[key] = Dated { ..dated, time }
+      }
+    }
+  }
+
+  draft
+}
+
+fn Plan.check_limits(self, draft: Draft<K>) fails Refusal<K> {
+  shifts = @ledger.shifts(draft)
   (time, total) = forecast.first_breach(@ledger.by_time, @allowed_totals(), shifts) else return
   breach = Breach { time, level: @opening + total }
   if breach.level < @limits.floor { fail :below_floor(breach) }

@@ -47,12 +47,55 @@ test "changes at the same time count together" {
   expect plan.level_at(20) == 30
 }
 
+test "a removal is refused if later entries depend on it" {
+  var plan = tank()
+  expect plan.remove("delivery") fails :below_floor(Breach { time: 30, level: -20 })
+  expect plan.remove("order") fails :above_ceiling(Breach { time: 20, level: 130 })
+  expect plan.remove("refund") fails :unknown_key("refund")
+  plan.remove("export")
+  expect plan.get("export") is none and plan.level_at(30) == 90
+}
+
+test "a rescheduling is judged as one move, and not as a removal and an addition" {
+  var plan = tank()
+  expect plan.reschedule("delivery", 31) fails :below_floor(Breach { time: 30, level: -20 })
+  expect plan.reschedule("delivery", 9) fails :above_ceiling(Breach { time: 9, level: 130 })
+  expect plan.reschedule("refund", 9) fails :unknown_key("refund")
+  plan.reschedule("delivery", 30)
+  expect plan.level_at(29) == 10 and plan.level_at(30) == 60
+}
+
+test "a batch is judged by the plan that it leaves" {
+  var plan = tank()
+  plan.apply([:add("big order", 25, -500), :add("big delivery", 25, 500)])
+  expect plan.size() == 5 and plan.level_at(25) == 90
+}
+
+test "each edit in a batch sees the keys that those before it leave" {
+  var plan = tank()
+  plan.apply([:remove("order"), :add("order", 1, -45), :reschedule("order", 2)])
+  expect plan.get("order") == Entry<Text> { key: "order", time: 2, change: -45 }
+  expect plan.apply([:remove("export"), :remove("export")]) fails :unknown_key("export")
+  expect plan.apply([:add("x", 1, 0), :add("x", 2, 0)]) fails :duplicate_key("x")
+}
+
+test "a refused batch, an empty batch and a check all change nothing" {
+  var plan = tank()
+  batch: List<Edit<Text>> = [:remove("export"), :add("x", 40, 11)]
+  expect plan.apply(batch) fails :above_ceiling(Breach { time: 40, level: 101 })
+  expect plan.check(batch) fails :above_ceiling(Breach { time: 40, level: 101 })
+  plan.check(batch[..1])
+  plan.apply([])
+  expect plan.entries() == tank().entries()
+}
+
 test "failures say what went wrong" {
   breach = Breach { time: 7, level: -2 }
   expect "{Refusal<Int>.below_floor(breach)}" == "the level would be -2 at time 7, below the floor"
   expect "{Refusal<Int>.above_ceiling(breach)}"
     == "the level would be -2 at time 7, above the ceiling"
   expect "{Refusal<Int>.duplicate_key(4)}" == "there's already an entry with the key 4"
+  expect "{Refusal<Int>.unknown_key(4)}" == "there's no entry with the key 4"
   bad = BadOpening { limits: Limits { floor: 1, ceiling: 5 }, opening: 0 }
   expect "{bad}" == "the opening level 0 isn't between the floor 1 and the ceiling 5"
 }
