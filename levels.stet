@@ -85,6 +85,24 @@ pub fn Plan.entries_between(self, from: Int, to: Int) -> List<Entry<K>> {
 // The level at a time, counting all of that time's changes.
 pub fn Plan.level_at(self, time: Int) -> Int { Int(@opening + @ledger.by_time.total_at(time)) }
 
+// The most that a new entry could take out at a time, without a shortage then or later.
+pub fn Plan.largest_withdrawal(self, time: Int) -> Amount {
+  @ledger.by_time.extremes(time, Int.max_value()).low - @allowed_totals().low
+}
+
+// The most that a new entry could put in at a time, without an overflow then or later.
+pub fn Plan.largest_deposit(self, time: Int) -> Amount {
+  @allowed_totals().high - @ledger.by_time.extremes(time, Int.max_value()).high
+}
+
+// The earliest time, at or after `from`, at which a new entry with this change would be accepted,
+// or none if it never would. A withdrawal is a negative change. It fits at every later time too.
+pub fn Plan.earliest_fit(self, change: Amount, from: Int) -> Int? {
+  allowed = @allowed_totals().shifted(-change)
+  last_breach = @ledger.by_time.last_outside(from, Int.max_value(), allowed) else return from
+  last_breach.checked_add(1)
+}
+
 // Adds an entry under a new key.
 pub fn Plan.add(edit self, key: K, time: Int, change: Amount) fails Refusal<K> {
   @apply([:add(key, time, change)])

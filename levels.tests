@@ -89,6 +89,44 @@ test "a refused batch, an empty batch and a check all change nothing" {
   expect plan.entries() == tank().entries()
 }
 
+test "the largest withdrawal and deposit allow for all that comes later" {
+  plan = tank()
+  days = [0, 19, 20, 29, 30]
+  expect days.map(day => plan.largest_withdrawal(day)) == [10, 10, 60, 60, 60]
+  expect days.map(day => plan.largest_deposit(day)) == [10, 10, 10, 10, 40]
+}
+
+test "an amount fits once nothing later stands in its way" {
+  plan = tank()
+  expect plan.earliest_fit(-10, 3) == 3
+  expect plan.earliest_fit(-11, 3) == 20
+  expect plan.earliest_fit(-11, 25) == 25
+  expect plan.earliest_fit(-61, 3) is none
+  expect plan.earliest_fit(11, 3) == 30
+  expect plan.earliest_fit(41, 3) is none
+  expect plan.earliest_fit(0, 3) == 3
+}
+
+test "the widest limits and the most distant times work like any others" {
+  (least, most) = (Int.min_value(), Int.max_value())
+  var plan = Plan<Int>.new(Limits { floor: least, ceiling: most }, least)
+  widest = plan.largest_deposit(least)
+  expect widest == (1 << 64) - 1
+  plan.add(1, most, widest)
+  expect plan.earliest_fit(-1, least) == most
+  expect plan.earliest_fit(1, least) is none
+
+  plan.reschedule(1, least)
+  expect plan.level_at(least) == most and plan.largest_withdrawal(most) == widest
+  expect plan.add(2, most, -widest - 1) fails :below_floor(Breach {
+    time: most,
+    level: i128(least) - 1,
+  })
+
+  plan.add(2, most, -widest)
+  expect plan.level_at(most - 1) == most and plan.level_at(most) == least
+}
+
 test "failures say what went wrong" {
   breach = Breach { time: 7, level: -2 }
   expect "{Refusal<Int>.below_floor(breach)}" == "the level would be -2 at time 7, below the floor"
