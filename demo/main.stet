@@ -1,0 +1,33 @@
+// Plans a month for a water tank that holds 1,000 liters and has to keep 100 in reserve.
+
+import levels { Limits, Plan }
+
+fn print_plan(tank: Plan<Text>) {
+  for entry in tank.entries() {
+    Console.print(
+      "  day {entry.time}: {entry.key} {entry.change}, level {tank.level_at(entry.time)}"
+    )
+  }
+}
+
+fn main() {
+  var tank = Plan<Text>.new(Limits { floor: 100, ceiling: 1000 }, opening: 600)
+  tank.add("orchard", 12, -350)
+  tank.add("tanker", 20, 700)
+  tank.add("barley", 28, -500)
+  print_plan(tank)
+
+  // There's enough on day 2, but the orchard would go short ten days later.
+  tank.add("pond", 2, -300) catch refusal { Console.print("No pond on day 2: {refusal}") }
+  Console.print("At most {tank.largest_withdrawal(2)} can be taken on day 2")
+  if tank.earliest_fit(-300, 2) is some(day) {
+    tank.add("pond", day, -300)
+    Console.print("The pond can be filled on day {day}")
+  }
+
+  // The tanker can't be late by itself, but it can if the pond waits for it.
+  tank.reschedule("tanker", 25) catch refusal { Console.print("No late tanker: {refusal}") }
+  tank.apply([:reschedule("tanker", 25), :reschedule("pond", 25)])
+  Console.print("With both put off:")
+  print_plan(tank)
+}

@@ -1,0 +1,22 @@
+import system { FakeLog, FakeStdout }
+
+test "the demo finds room for the pond" {
+  var stdout = FakeStdout.new()
+  code = with Console = edit stdout, Log = FakeLog.new() { main() }
+  expect code == 0
+  expect stdout.out.utf8_lossy() == """
+      day 12: orchard -350, level 250
+      day 20: tanker 700, level 950
+      day 28: barley -500, level 450
+    No pond on day 2: the level would be -50 at time 12, below the floor
+    At most 150 can be taken on day 2
+    The pond can be filled on day 20
+    No late tanker: the level would be -50 at time 20, below the floor
+    With both put off:
+      day 12: orchard -350, level 250
+      day 25: pond -300, level 650
+      day 25: tanker 700, level 650
+      day 28: barley -500, level 150
+
+    """
+}
