@@ -1,0 +1,54 @@
+// Runs every call on a large plan, checks the answers, and prints how long each call takes. A call
+// that scanned the entries would keep this from finishing. An argument sets the number of entries.
+
+import levels { Edit, Limits, Plan }
+import random
+
+const limits = Limits { floor: 0, ceiling: 1_000_000 }
+
+fn timed<E>(name: Str, size: Int, step: fn(Int) fails E) fails E {
+  start = Clock.monotonic()
+  for index in 0..size { step(index) }
+  Console.print("{name}: {(Clock.monotonic() - start).micros() * 1000 / size} ns each")
+}
+
+fn confirm(holds: Bool, what: Str) {
+  if not holds { panic("wrong: {what}") }
+}
+
+fn run(size: Int, times: Int) {
+  Console.print("{size} entries over {times} times")
+  var plan = Plan<Int>.new(limits, 500_000), rng = random.new(1)
+  timed("  add", size, key => plan.add(key, rng.below(times), rng.below(21) - 10))
+  timed("  reschedule", size, key => plan.reschedule(key, rng.below(times)))
+  timed("  level_at", size, _ => confirm(plan.level_at(rng.below(times)) > 0, "level"))
+  timed("  largest_withdrawal, then earliest_fit", size, _ => {
+    time = rng.below(times)
+    confirm(plan.earliest_fit(-plan.largest_withdrawal(time) - 1, time) != time, "one more fits")
+  })
+
+  timed("  largest_deposit, then a refused add", size, _ => {
+    time = rng.below(times)
+    plan.add(-1, time, plan.largest_deposit(time) + 1) catch :above_ceiling(_) { return }
+    panic("an overflow was accepted")
+  })
+
+  start = Clock.monotonic()
+  var rebuilt = Plan<Int>.new(limits, 500_000)
+  rebuilt.apply(plan.entries().map(entry => Edit<Int>.add(entry.key, entry.time, entry.change)))
+  Console.print("  entries, then one batch of them all: {Clock.monotonic() - start}")
+  confirm(rebuilt.size() == size and rebuilt.entries() == plan.entries(), "the rebuilt plan")
+
+  timed("  remove", size, key => plan.remove(key))
+  confirm(plan.size() == 0 and plan.largest_withdrawal(0) == 500_000, "the emptied plan")
+}
+
+fn main() {
+  size = match Env.args() {
+    [text] => text.to_int() else panic("the argument is a number of entries")
+    else => 200_000
+  }
+
+  run(size, size)
+  run(size, 3)
+}
