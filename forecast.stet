@@ -8,7 +8,13 @@ pub data Shift { time: Int, amount: Amount }
 
 // The first time at which the shifts would put the running total outside a span, and the total that
 // it would have. It assumes that every total is inside the span without them.
-pub fn first_breach<K>(tree: Tree<K>, allowed: Span, take shifts: List<Shift>) -> (Int, i128)? {
+pub fn first_breach<K: Ordered + Copy + Owned>(
+  tree: Tree<K>,
+  allowed: Span,
+  take shifts: List<Shift>,
+) -> (Int, i128)? {
+  proved require tree.is_sound()
+
   shifts.sort_by(shift => shift.time)
 
   // Between one shift and the next, every total moves by the same offset.

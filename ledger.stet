@@ -10,6 +10,12 @@ pub type Ledger<K: Key + Ordered + Copy + Owned> {
   pub readonly by_key: Map<K, Dated>,
   pub readonly by_time: Tree<K>,
 }
+  claim @by_time.is_sound()
+  claim every entry: Entry<K> {
+    @by_time.has(entry)
+      == (@by_key.get(entry.key) == Dated { time: entry.time, change: entry.change })
+  }
+  claim every time: Int { @by_time.sum_at(time) == @sum_at(time) }
 
 // Edits that haven't been made yet: the entry, or none, that each key they touch would be left
 // with.
@@ -53,4 +59,9 @@ fn Ledger.set(edit self, key: K, dated: Dated?) {
 
 pub fn Dated.with_key<K: Owned>(self, take key: K) -> Entry<K> {
   Entry { key, time: @time, change: @change }
+}
+
+// The sum of the changes at or before a time.
+pub spec fn Ledger.sum_at(self, time: Int) -> Int {
+  @by_key.values().sum(dated => if dated.time <= time { dated.change } else { 0 })
 }

@@ -5,6 +5,8 @@
 // The tree knows nothing of limits. Its totals are i128s, since many changes that share a time can
 // add up to far more than any level before the rest cancel them.
 
+part proofs/tree
+
 import ./span { Span }
 
 // A change in the level. It's wider than an Int so that it can take a level from any Int to any
@@ -14,9 +16,9 @@ pub type Amount = i128 where -(1 << 64) <= it <= 1 << 64
 // A gain, or if the change is negative a loss, that counts from its time on.
 pub data Entry<K> { key: K, time: Int, change: Amount }
 
-pub type Tree<K> = empty | node(Node<K>)
+pub type Tree<K: Ordered + Copy + Owned> = empty | node(Node<K>)
 
-pub type Node<K> {
+pub type Node<K: Ordered + Copy + Owned> {
   left: Tree<K>,
   entry: Entry<K>,
   right: Tree<K>,
@@ -33,7 +35,9 @@ pub type Node<K> {
   inner: Span?,
 }
 
-fn Node.leaf<K: Owned>(take entry: Entry<K>) -> Node<K> {
+fn Node.leaf(take entry: Entry<K>) -> Node<K> {
+  claim result.is_sound()
+
   (time, total) = (entry.time, entry.change)
   Node {
     left: :empty,
@@ -61,7 +65,11 @@ fn Tree.total(self) -> i128 {
 
 // The sum of the changes at or before a time.
 pub fn Tree.total_at(self, time: Int) -> i128 {
+  proved require @is_sound()
+  claim result == @sum_at(time)
+
   :node(node) = self else return 0
+  proof splits_at_entry(node)
   if time < node.entry.time { return node.left.total_at(time) }
   node.total_through_entry() + node.right.total_at(time)
 }
@@ -72,6 +80,8 @@ fn Node.total_through_entry(self) -> i128 { @left.total() + @entry.change }
 // The lowest and highest running totals from one time to another, including both.
 pub fn Tree.extremes(self, from: Int, to: Int) -> Span {
   require from <= to
+  proved require @is_sound()
+  claim @has_extremes(from, to, result)
 
   :node(node) = self else return Span.only(0)
   covers_inner = from <= node.first_time and (node.last_time <= to or node.last_time - 1 == to)
@@ -80,7 +90,10 @@ pub fn Tree.extremes(self, from: Int, to: Int) -> Span {
 
 fn Node.extremes_of_children(self, from: Int, to: Int) -> Span {
   require from <= to
+  proved require @has_sound_parts()
+  claim @has_extremes(from, to, result)
 
+  proof splits_at_entry(self)
   if to < @entry.time { return @left.extremes(from, to) }
   later = @right.extremes(max(from, @entry.time), to).shifted(@total_through_entry())
   if from < @entry.time { @left.extremes(from, @entry.time - 1).joined(later) } else { later }
@@ -89,6 +102,7 @@ fn Node.extremes_of_children(self, from: Int, to: Int) -> Span {
 // The first time, from one time to another, at which the running total is outside a span.
 pub fn Tree.first_outside(self, from: Int, to: Int, allowed: Span) -> Int? {
   require from <= to
+  proved require @is_sound()
 
   :node(node) = self else return if allowed.has(0) { none } else { from }
   if allowed.contains(node.bounds(from, to)) { return none }
@@ -105,6 +119,7 @@ pub fn Tree.first_outside(self, from: Int, to: Int, allowed: Span) -> Int? {
 // The last time, from one time to another, at which the running total is outside a span.
 pub fn Tree.last_outside(self, from: Int, to: Int, allowed: Span) -> Int? {
   require from <= to
+  proved require @is_sound()
 
   :node(node) = self else return if allowed.has(0) { none } else { to }
   if allowed.contains(node.bounds(from, to)) { return none }
@@ -122,6 +137,12 @@ pub fn Tree.last_outside(self, from: Int, to: Int, allowed: Span) -> Int? {
 // A span that has every running total from one time to another, found without visiting a child.
 // It's exact if those times cover all that `inner` does.
 fn Node.bounds(self, from: Int, to: Int) -> Span {
+  proved require @is_sound(), from <= to
+  claim every time in from..=to { result.low <= @sum_at(time) <= result.high }
+  claim if from <= @first_time and @last_time - 1 <= to { @has_extremes(from, to, result) }
+
+  proof is_flat_outside(self)
+
   var span = @inner else Span.only(if from < @first_time { 0 } else { @total })
   if from < @first_time { span = span.joined(Span.only(0)) }
   if to >= @last_time { span = span.joined(Span.only(@total)) }
@@ -129,13 +150,13 @@ fn Node.bounds(self, from: Int, to: Int) -> Span {
 }
 
 // The entries from one time to another, including both, in order.
-pub fn Tree.between<K: Copy + Owned>(self, from: Int, to: Int) -> List<Entry<K>> {
+pub fn Tree.between(self, from: Int, to: Int) -> List<Entry<K>> {
   var found = List<Entry<K>>()
   @collect(from, to, edit found)
   found
 }
 
-fn Tree.collect<K: Copy + Owned>(self, from: Int, to: Int, edit found: List<Entry<K>>) {
+fn Tree.collect(self, from: Int, to: Int, edit found: List<Entry<K>>) {
   :node(node) = self else return
   if from <= node.entry.time { node.left.collect(from, to, edit found) }
   if from <= node.entry.time <= to { found.push(node.entry) }
@@ -143,7 +164,18 @@ fn Tree.collect<K: Copy + Owned>(self, from: Int, to: Int, edit found: List<Entr
 }
 
 // Adds an entry, whose key mustn't be in the tree already.
-pub fn Tree.insert<K: Ordered + Owned>(edit self, take entry: Entry<K>) {
+pub fn Tree.insert(edit self, take entry: Entry<K>) {
+  proved require @is_sound()
+  proved require every held: Entry<K> {
+    if @has(held) { held.key != entry.key }
+  }
+
+  claim @is_sound()
+  claim every other: Entry<K> { @has(other) == ((old self).has(other) or other == old entry) }
+  claim every time: Int {
+    @sum_at(time) == (old self).sum_at(time) + (old entry).change_by(time)
+  }
+
   :node(node) = edit self else {
     self = :node(Node.leaf(entry))
     return
@@ -154,7 +186,14 @@ pub fn Tree.insert<K: Ordered + Owned>(edit self, take entry: Entry<K>) {
 }
 
 // Removes an entry, which has to be in the tree.
-pub fn Tree.remove<K: Ordered + Owned>(edit self, entry: Entry<K>) {
+pub fn Tree.remove(edit self, entry: Entry<K>) {
+  proved require @is_sound(), @has(entry)
+  claim @is_sound()
+  claim every other: Entry<K> { @has(other) == ((old self).has(other) and other != entry) }
+  claim every time: Int {
+    @sum_at(time) == (old self).sum_at(time) - entry.change_by(time)
+  }
+
   :node(node) = edit self else panic("the entry is in the tree")
   if entry.precedes(node.entry) {
     node.left.remove(entry)
@@ -170,7 +209,18 @@ pub fn Tree.remove<K: Ordered + Owned>(edit self, entry: Entry<K>) {
   node.rebalance()
 }
 
-fn Tree.pop_first<K: Owned>(edit self) -> Entry<K> {
+fn Tree.pop_first(edit self) -> Entry<K> {
+  proved require @is_sound()
+  claim @is_sound()
+  claim every other: Entry<K> { (old self).has(other) == (@has(other) or other == result) }
+  claim every other: Entry<K> {
+    if @has(other) { result.precedes(other) }
+  }
+
+  claim every time: Int {
+    @sum_at(time) == (old self).sum_at(time) - result.change_by(time)
+  }
+
   :node(node) = edit self else panic("the tree has an entry")
   if node.left is :node(_) {
     first = node.left.pop_first()
@@ -184,7 +234,10 @@ fn Tree.pop_first<K: Owned>(edit self) -> Entry<K> {
 }
 
 // Mends a node after one of its children has changed, and grown or shrunk by at most one level.
-fn Node.rebalance<K: Owned>(edit self) {
+fn Node.rebalance(edit self) {
+  proved require @has_sound_parts()
+  claim @is_sound(), @holds_same_as(old self)
+
   if @left.height() > @right.height() + 1 {
     if edit @left is :node(child) and child.right.height() > child.left.height() {
       child.rotate_left()
@@ -203,7 +256,10 @@ fn Node.rebalance<K: Owned>(edit self) {
 }
 
 // Raises the right child into this node's place.
-fn Node.rotate_left<K: Owned>(edit self) {
+fn Node.rotate_left(edit self) {
+  proved require @has_sound_parts()
+  claim @is_sound(), @holds_same_as(old self)
+
   :node(child) = take replace(edit @right, :empty) else panic("the taller side has a node")
   var lowered = replace(edit self, child)
   lowered.right = replace(edit @left, :empty)
@@ -213,7 +269,10 @@ fn Node.rotate_left<K: Owned>(edit self) {
 }
 
 // Raises the left child into this node's place.
-fn Node.rotate_right<K: Owned>(edit self) {
+fn Node.rotate_right(edit self) {
+  proved require @has_sound_parts()
+  claim @is_sound(), @holds_same_as(old self)
+
   :node(child) = take replace(edit @left, :empty) else panic("the taller side has a node")
   var lowered = replace(edit self, child)
   lowered.left = replace(edit @right, :empty)
@@ -224,6 +283,10 @@ fn Node.rotate_right<K: Owned>(edit self) {
 
 // Works out what the node keeps about its subtree, from what its children keep.
 fn Node.refresh(edit self) {
+  proved require @has_sound_parts()
+  claim @is_sound()
+  claim identical(@left, old @left), identical(@entry, old @entry), identical(@right, old @right)
+
   @height = max(@left.height(), @right.height()) + 1
   @total = @total_through_entry() + @right.total()
   @first_time = if @left is :node(child) { child.first_time } else { @entry.time }
@@ -235,4 +298,73 @@ fn Node.refresh(edit self) {
   } else {
     none
   }
+}
+
+// The claims above are written in terms of these definitions, which are never compiled.
+
+// What an entry has added to the running total by a time.
+pub spec fn Entry.change_by(self, time: Int) -> Int {
+  if @time <= time { @change } else { 0 }
+}
+
+pub spec fn Tree.has(self, entry: Entry<K>) -> Bool { self is :node(node) and node.has(entry) }
+
+spec fn Node.has(self, entry: Entry<K>) -> Bool {
+  @left.has(entry) or @entry == entry or @right.has(entry)
+}
+
+// The running total at a time, worked out from the entries alone.
+pub spec fn Tree.sum_at(self, time: Int) -> Int {
+  if self is :node(node) { node.sum_at(time) } else { 0 }
+}
+
+spec fn Node.sum_at(self, time: Int) -> Int {
+  @left.sum_at(time) + @entry.change_by(time) + @right.sum_at(time)
+}
+
+// Every running total from one time to another is in the span, and each of its ends is one of them.
+pub spec fn Tree.has_extremes(self, from: Int, to: Int, span: Span) -> Bool {
+  (every time in from..=to { span.low <= @sum_at(time) <= span.high })
+    and (any time in from..=to { @sum_at(time) == span.low })
+    and (any time in from..=to { @sum_at(time) == span.high })
+}
+
+spec fn Node.has_extremes(self, from: Int, to: Int, span: Span) -> Bool {
+  (every time in from..=to { span.low <= @sum_at(time) <= span.high })
+    and (any time in from..=to { @sum_at(time) == span.low })
+    and (any time in from..=to { @sum_at(time) == span.high })
+}
+
+// The entries are in order, and what each node keeps about its subtree is right.
+pub spec fn Tree.is_sound(self) -> Bool {
+  if self is :node(node) { node.is_sound() } else { true }
+}
+
+spec fn Node.is_sound(self) -> Bool {
+  @has_sound_parts()
+    and @total == @left.total() + @entry.change + @right.total()
+    and @first_time == (if @left is :node(child) { child.first_time } else { @entry.time })
+    and @last_time == (if @right is :node(child) { child.last_time } else { @entry.time })
+    and if @inner is some(span) {
+      @has_extremes(@first_time, @last_time - 1, span)
+    } else {
+      @first_time >= @last_time
+    }
+}
+
+// The node would be sound if it were refreshed.
+spec fn Node.has_sound_parts(self) -> Bool {
+  @left.is_sound()
+    and @right.is_sound()
+    and (every other: Entry<K> {
+      if @left.has(other) { other.precedes(@entry) }
+    })
+    and (every other: Entry<K> {
+      if @right.has(other) { @entry.precedes(other) }
+    })
+}
+
+spec fn Node.holds_same_as(self, other: Node<K>) -> Bool {
+  (every entry: Entry<K> { @has(entry) == other.has(entry) })
+    and (every time: Int { @sum_at(time) == other.sum_at(time) })
 }

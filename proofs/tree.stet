@@ -1,0 +1,86 @@
+// Lemmas about a tree's running totals.
+
+part of tree
+
+proof fn is_zero_before<K: Ordered + Copy + Owned>(tree: Tree<K>, time: Int) {
+  require every entry: Entry<K> {
+    if tree.has(entry) { time < entry.time }
+  }
+
+  claim tree.sum_at(time) == 0
+
+  if tree is :node(node) {
+    prove tree.has(node.entry)
+    is_zero_before(node.left, time)
+    is_zero_before(node.right, time)
+  }
+}
+
+proof fn is_total_after<K: Ordered + Copy + Owned>(tree: Tree<K>, time: Int) {
+  require tree.is_sound()
+  require every entry: Entry<K> {
+    if tree.has(entry) { entry.time <= time }
+  }
+
+  claim tree.sum_at(time) == tree.total()
+
+  if tree is :node(node) {
+    prove tree.has(node.entry)
+    is_total_after(node.left, time)
+    is_total_after(node.right, time)
+  }
+}
+
+// Only the left child matters before a node's entry, and only the right one varies from there on.
+proof fn splits_at_entry<K: Ordered + Copy + Owned>(node: Node<K>) {
+  require node.has_sound_parts()
+  claim every time: Int {
+    if time < node.entry.time { node.sum_at(time) == node.left.sum_at(time) }
+  } by {
+    is_zero_before(node.right, time)
+  }
+
+  claim every time: Int {
+    if time >= node.entry.time {
+      node.sum_at(time) == node.left.total() + node.entry.change + node.right.sum_at(time)
+    }
+  } by {
+    is_total_after(node.left, time)
+  }
+}
+
+proof fn times_are_ends<K: Ordered + Copy + Owned>(node: Node<K>) {
+  require node.is_sound()
+  claim node.first_time <= node.entry.time <= node.last_time
+  claim every entry: Entry<K> {
+    if node.has(entry) { node.first_time <= entry.time <= node.last_time }
+  }
+
+  if node.left is :node(child) {
+    times_are_ends(child)
+    prove node.left.has(child.entry)
+  }
+
+  if node.right is :node(child) {
+    times_are_ends(child)
+    prove node.right.has(child.entry)
+  }
+}
+
+proof fn is_flat_outside<K: Ordered + Copy + Owned>(node: Node<K>) {
+  require node.is_sound()
+  claim node.first_time <= node.last_time
+  claim every time: Int {
+    if time < node.first_time { node.sum_at(time) == 0 }
+  } by {
+    is_zero_before(Tree<K>.node(node), time)
+  }
+
+  claim every time: Int {
+    if time >= node.last_time { node.sum_at(time) == node.total }
+  } by {
+    is_total_after(Tree<K>.node(node), time)
+  }
+
+  times_are_ends(node)
+}
