@@ -103,10 +103,18 @@ fn Node.extremes_of_children(self, from: Int, to: Int) -> Span {
 pub fn Tree.first_outside(self, from: Int, to: Int, allowed: Span) -> Int? {
   require from <= to
   proved require @is_sound()
+  claim if result is some(found) {
+    from <= found <= to
+      and not @stays_in(allowed, found, found)
+      and @stays_in(allowed, from, found - 1)
+  } else {
+    @stays_in(allowed, from, to)
+  }
 
   :node(node) = self else return if allowed.has(0) { none } else { from }
   if allowed.contains(node.bounds(from, to)) { return none }
 
+  proof splits_at_entry(node)
   time = node.entry.time
   if from < time and node.left.first_outside(from, min(to, time - 1), allowed) is some(found) {
     return found
@@ -120,10 +128,18 @@ pub fn Tree.first_outside(self, from: Int, to: Int, allowed: Span) -> Int? {
 pub fn Tree.last_outside(self, from: Int, to: Int, allowed: Span) -> Int? {
   require from <= to
   proved require @is_sound()
+  claim if result is some(found) {
+    from <= found <= to
+      and not @stays_in(allowed, found, found)
+      and @stays_in(allowed, found + 1, to)
+  } else {
+    @stays_in(allowed, from, to)
+  }
 
   :node(node) = self else return if allowed.has(0) { none } else { to }
   if allowed.contains(node.bounds(from, to)) { return none }
 
+  proof splits_at_entry(node)
   time = node.entry.time
   allowed_later = allowed.shifted(-node.total_through_entry())
   if time <= to and node.right.last_outside(max(from, time), to, allowed_later) is some(found) {
@@ -151,12 +167,32 @@ fn Node.bounds(self, from: Int, to: Int) -> Span {
 
 // The entries from one time to another, including both, in order.
 pub fn Tree.between(self, from: Int, to: Int) -> List<Entry<K>> {
+  proved require @is_sound()
+  claim every entry: Entry<K> {
+    result.has(entry) == (@has(entry) and from <= entry.time <= to)
+  }
+
+  claim is_in_order(result)
+
   var found = List<Entry<K>>()
   @collect(from, to, edit found)
   found
 }
 
 fn Tree.collect(self, from: Int, to: Int, edit found: List<Entry<K>>) {
+  proved require @is_sound(), is_in_order(found)
+  proved require every entry: Entry<K> {
+    if @has(entry) {
+      every earlier in found { earlier.precedes(entry) }
+    }
+  }
+
+  claim every entry: Entry<K> {
+    found.has(entry) == ((old found).has(entry) or (@has(entry) and from <= entry.time <= to))
+  }
+
+  claim is_in_order(found)
+
   :node(node) = self else return
   if from <= node.entry.time { node.left.collect(from, to, edit found) }
   if from <= node.entry.time <= to { found.push(node.entry) }
@@ -307,6 +343,15 @@ pub spec fn Entry.change_by(self, time: Int) -> Int {
   if @time <= time { @change } else { 0 }
 }
 
+// The entries are in order of time and then of key, and none is repeated.
+pub spec fn is_in_order<K: Ordered + Copy + Owned>(entries: [Entry<K>]) -> Bool {
+  every j in 0..entries.size {
+    every i in 0..j {
+      (entries[i].time, entries[i].key) < (entries[j].time, entries[j].key)
+    }
+  }
+}
+
 pub spec fn Tree.has(self, entry: Entry<K>) -> Bool { self is :node(node) and node.has(entry) }
 
 spec fn Node.has(self, entry: Entry<K>) -> Bool {
@@ -320,6 +365,11 @@ pub spec fn Tree.sum_at(self, time: Int) -> Int {
 
 spec fn Node.sum_at(self, time: Int) -> Int {
   @left.sum_at(time) + @entry.change_by(time) + @right.sum_at(time)
+}
+
+// Every running total from one time to another is in the span.
+pub spec fn Tree.stays_in(self, span: Span, from: Int, to: Int) -> Bool {
+  every time in from..=to { span.low <= @sum_at(time) <= span.high }
 }
 
 // Every running total from one time to another is in the span, and each of its ends is one of them.
