@@ -1,6 +1,6 @@
 // A plan's entries, kept both by key and by time. It knows nothing of limits.
 
-import ./forecast { Shift }
+import ./forecast { Shift, moved_by }
 import ./tree { Amount, Entry, Tree }
 
 // An entry without its key.
@@ -30,6 +30,8 @@ pub fn Ledger.get_after(self, draft: Draft<K>, key: K) -> Dated? {
 
 // How committing the draft would move the running totals.
 pub fn Ledger.shifts(self, draft: Draft<K>) -> List<Shift> {
+  claim every time: Int { moved_by(result, time) == @moved_by_draft(draft, time) }
+
   var shifts = List<Shift>()
   for key, drafted in draft {
     if @by_key.get(key) is some(before) {
@@ -45,11 +47,24 @@ pub fn Ledger.shifts(self, draft: Draft<K>) -> List<Shift> {
 }
 
 pub fn Ledger.commit(edit self, draft: Draft<K>) {
+  claim every key: K { @by_key.get(key) == (old self).get_after(draft, key) }
+  claim every time: Int {
+    @sum_at(time) == (old self).sum_at(time) + (old self).moved_by_draft(draft, time)
+  }
+
   for key, drafted in draft { @set(key, drafted) }
 }
 
 // Gives a key a new entry, or none, in place of any that it had.
 fn Ledger.set(edit self, key: K, dated: Dated?) {
+  claim every other: K {
+    @by_key.get(other) == if other == key { dated } else { (old @by_key).get(other) }
+  }
+
+  claim every time: Int {
+    @sum_at(time) == (old self).sum_at(time) + (old self).moved_by_entry(key, dated, time)
+  }
+
   if @by_key.swap_remove(key) is some(before) { @by_time.remove(before.with_key(key)) }
   if dated is some(after) {
     @by_key[key] = after
@@ -61,7 +76,23 @@ pub fn Dated.with_key<K: Owned>(self, take key: K) -> Entry<K> {
   Entry { key, time: @time, change: @change }
 }
 
+// The claims above are written in terms of these definitions, which are never compiled.
+
+// What an entry, if there is one, has added to the running total by a time.
+pub spec fn change_by(entry: Dated?, time: Int) -> Int {
+  if entry is some(dated) and dated.time <= time { dated.change } else { 0 }
+}
+
 // The sum of the changes at or before a time.
 pub spec fn Ledger.sum_at(self, time: Int) -> Int {
-  @by_key.values().sum(dated => if dated.time <= time { dated.change } else { 0 })
+  @by_key.values().sum(dated => change_by(dated, time))
+}
+
+// How far the running total at a time would move if a key's entry were replaced.
+pub spec fn Ledger.moved_by_entry(self, key: K, dated: Dated?, time: Int) -> Int {
+  change_by(dated, time) - change_by(@by_key.get(key), time)
+}
+
+pub spec fn Ledger.moved_by_draft(self, draft: Draft<K>, time: Int) -> Int {
+  draft.entry_list().sum(entry => @moved_by_entry(entry.key, entry.value, time))
 }

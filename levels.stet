@@ -25,6 +25,8 @@ pub type Plan<K: Key + Ordered + Copy + Owned> {
   pub readonly opening: Int,
   ledger: Ledger<K>,
 }
+  claim @limits.floor <= @opening <= @limits.ceiling
+  claim every time: Int { @limits.allows(@level(time)) }
 
 // One step of a batch. Each case does what the method of the same name does.
 pub type Edit<K> = add(K, Int, Amount) | remove(K) | reschedule(K, Int)
@@ -150,6 +152,10 @@ fn Plan.draft(self, edits: [Edit<K>]) -> Draft<K> fails Refusal<K> {
 }
 
 fn Plan.check_limits(self, draft: Draft<K>) fails Refusal<K> {
+  claim succeeds == every time: Int {
+    @limits.allows(@level(time) + @ledger.moved_by_draft(draft, time))
+  }
+
   shifts = @ledger.shifts(draft)
   (time, total) = forecast.first_breach(@ledger.by_time, @allowed_totals(), shifts) else return
   breach = Breach { time, level: @opening + total }
@@ -161,3 +167,10 @@ fn Plan.check_limits(self, draft: Draft<K>) fails Refusal<K> {
 fn Plan.allowed_totals(self) -> Span {
   Span { low: i128(@limits.floor) - @opening, high: i128(@limits.ceiling) - @opening }
 }
+
+// The claims above are written in terms of these definitions, which are never compiled.
+
+pub spec fn Limits.allows(self, level: Int) -> Bool { @floor <= level <= @ceiling }
+
+// The opening level, plus the change of every entry at or before a time.
+pub spec fn Plan.level(self, time: Int) -> Int { @opening + @ledger.sum_at(time) }
