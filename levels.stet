@@ -6,6 +6,8 @@
 
 pub module
 
+part rules
+
 import ./forecast
 import ./ledger { Dated, Draft, Ledger }
 import ./span { Span }
@@ -27,6 +29,10 @@ pub type Plan<K: Key + Ordered + Copy + Owned> {
 }
   claim @limits.floor <= @opening <= @limits.ceiling
   claim every time: Int { @limits.allows(@level(time)) }
+  claim every method { @limits == old @limits and @opening == old @opening }
+  claim every method {
+    if fails { identical(self, old self) }
+  }
 
 // One step of a batch. Each case does what the method of the same name does.
 pub type Edit<K> = add(K, Int, Amount) | remove(K) | reschedule(K, Int)
@@ -64,6 +70,12 @@ Refusal<K: Shown> is Shown {
 
 // A plan with no entries, whose level is the opening level at every time.
 pub fn Plan.new(limits: Limits, opening: Int = 0) -> Plan<K> fails BadOpening {
+  claim succeeds == limits.allows(opening)
+  claim if succeeds { result.limits == limits and result.opening == opening }
+  claim if succeeds {
+    every key: K { result.get(key) is none }
+  }
+
   if not (limits.floor <= opening <= limits.ceiling) { fail BadOpening { limits, opening } }
   Plan { limits, opening, ledger: Ledger.new() }
 }
@@ -107,31 +119,72 @@ pub fn Plan.earliest_fit(self, change: Amount, from: Int) -> Int? {
 
 // Adds an entry under a new key.
 pub fn Plan.add(edit self, key: K, time: Int, change: Amount) fails Refusal<K> {
+  claim succeeds == ((old self).get(key) is none and (old self).fits(time, change))
+  claim if fails refusal { (old self).explains([:add(key, time, change)], refusal) }
+  claim if succeeds {
+    @get(key) == Entry { key, time, change } and @keeps_others(old self, key)
+  }
+
   @apply([:add(key, time, change)])
 }
 
 // Removes an entry. That can be refused too, if later entries depend on it.
-pub fn Plan.remove(edit self, key: K) fails Refusal<K> { @apply([:remove(key)]) }
+pub fn Plan.remove(edit self, key: K) fails Refusal<K> {
+  claim succeeds == (old self).accepts([:remove(key)])
+  claim if fails refusal { (old self).explains([:remove(key)], refusal) }
+  claim if succeeds { @get(key) is none and @keeps_others(old self, key) }
+
+  @apply([:remove(key)])
+}
 
 // Moves an entry to another time.
 pub fn Plan.reschedule(edit self, key: K, time: Int) fails Refusal<K> {
+  claim succeeds == (old self).accepts([:reschedule(key, time)])
+  claim if fails refusal { (old self).explains([:reschedule(key, time)], refusal) }
+  claim if succeeds {
+    (old self).get(key) is some(before)
+      and @get(key) == Entry { key, time, change: before.change }
+      and @keeps_others(old self, key)
+  }
+
   @apply([:reschedule(key, time)])
 }
 
 // Makes all of the edits, or none. Each edit sees the keys that those before it leave, and the
 // first to misuse a key is reported. The limits only apply to the plan that the whole batch leaves.
 pub fn Plan.apply(edit self, edits: [Edit<K>]) fails Refusal<K> {
+  claim succeeds == (old self).accepts(edits)
+  claim if fails refusal { (old self).explains(edits, refusal) }
+  claim if succeeds {
+    every key: K { @get(key) == (old self).entry_after(edits, key) }
+  }
+
+  claim if succeeds {
+    every time: Int { @level(time) == (old self).level_after(edits, time) }
+  }
+
   draft = @draft(edits)
   @check_limits(draft)
   @ledger.commit(draft)
 }
 
 // Fails exactly as `apply` would, but never changes the plan.
-pub fn Plan.check(self, edits: [Edit<K>]) fails Refusal<K> { @check_limits(@draft(edits)) }
+pub fn Plan.check(self, edits: [Edit<K>]) fails Refusal<K> {
+  claim succeeds == @accepts(edits)
+  claim if fails refusal { @explains(edits, refusal) }
+
+  @check_limits(@draft(edits))
+}
 
 fn Plan.draft(self, edits: [Edit<K>]) -> Draft<K> fails Refusal<K> {
+  claim succeeds == @keys_are_right(edits)
+  claim if fails refusal { @explains(edits, refusal) }
+  claim if succeeds { @is_draft_of(edits, result) }
+
   var draft = Draft<K>()
-  for step in edits {
+  for index, step in edits {
+    invariant @keys_are_right(edits[..index]), @is_draft_of(edits[..index], draft)
+
     match step {
       :add(key, time, change) => {
         if @ledger.get_after(draft, key) is not none { fail :duplicate_key(key) }
@@ -156,6 +209,16 @@ fn Plan.check_limits(self, draft: Draft<K>) fails Refusal<K> {
     @limits.allows(@level(time) + @ledger.moved_by_draft(draft, time))
   }
 
+  claim if fails refusal {
+    @breach_of(refusal) is some(breach)
+      and breach.level == @level(breach.time) + @ledger.moved_by_draft(draft, breach.time)
+      and every time: Int {
+        if time < breach.time {
+          @limits.allows(@level(time) + @ledger.moved_by_draft(draft, time))
+        }
+      }
+  }
+
   shifts = @ledger.shifts(draft)
   (time, total) = forecast.first_breach(@ledger.by_time, @allowed_totals(), shifts) else return
   breach = Breach { time, level: @opening + total }
@@ -167,10 +230,3 @@ fn Plan.check_limits(self, draft: Draft<K>) fails Refusal<K> {
 fn Plan.allowed_totals(self) -> Span {
   Span { low: i128(@limits.floor) - @opening, high: i128(@limits.ceiling) - @opening }
 }
-
-// The claims above are written in terms of these definitions, which are never compiled.
-
-pub spec fn Limits.allows(self, level: Int) -> Bool { @floor <= level <= @ceiling }
-
-// The opening level, plus the change of every entry at or before a time.
-pub spec fn Plan.level(self, time: Int) -> Int { @opening + @ledger.sum_at(time) }
