@@ -84,34 +84,66 @@ pub fn Plan.new(limits: Limits, opening: Int = 0) -> Plan<K> fails BadOpening {
 pub fn Plan.size(self) -> Size { @ledger.by_key.size }
 
 pub fn Plan.get(self, key: K) -> Entry<K>? {
+  claim (result is not none) == @ledger.by_key.has(key)
+  claim if result is some(entry) {
+    entry.key == key and @ledger.by_key[key] == Dated { time: entry.time, change: entry.change }
+  }
+
   dated = try @ledger.by_key.get(key)
   dated.with_key(key)
 }
 
 // Every entry, in order of time and then of key.
-pub fn Plan.entries(self) -> List<Entry<K>> { @entries_between(Int.min_value(), Int.max_value()) }
+pub fn Plan.entries(self) -> List<Entry<K>> {
+  claim every entry: Entry<K> { result.has(entry) == (@get(entry.key) == entry) }
+  claim tree.is_in_order(result)
+
+  @entries_between(Int.min_value(), Int.max_value())
+}
 
 // The entries from one time to another, including both, in order of time and then of key.
 pub fn Plan.entries_between(self, from: Int, to: Int) -> List<Entry<K>> {
+  claim every entry: Entry<K> {
+    result.has(entry) == (@get(entry.key) == entry and from <= entry.time <= to)
+  }
+
+  claim tree.is_in_order(result)
+
   @ledger.by_time.between(from, to)
 }
 
 // The level at a time, counting all of that time's changes.
-pub fn Plan.level_at(self, time: Int) -> Int { Int(@opening + @ledger.by_time.total_at(time)) }
+pub fn Plan.level_at(self, time: Int) -> Int {
+  claim result == @level(time)
+  claim @limits.floor <= result <= @limits.ceiling
+
+  Int(@opening + @ledger.by_time.total_at(time))
+}
 
 // The most that a new entry could take out at a time, without a shortage then or later.
 pub fn Plan.largest_withdrawal(self, time: Int) -> Amount {
+  claim result >= 0, @fits(time, -result), not @fits(time, -result - 1)
+
   @ledger.by_time.extremes(time, Int.max_value()).low - @allowed_totals().low
 }
 
 // The most that a new entry could put in at a time, without an overflow then or later.
 pub fn Plan.largest_deposit(self, time: Int) -> Amount {
+  claim result >= 0, @fits(time, result), not @fits(time, result + 1)
+
   @allowed_totals().high - @ledger.by_time.extremes(time, Int.max_value()).high
 }
 
 // The earliest time, at or after `from`, at which a new entry with this change would be accepted,
 // or none if it never would. A withdrawal is a negative change. It fits at every later time too.
 pub fn Plan.earliest_fit(self, change: Amount, from: Int) -> Int? {
+  claim if result is some(earliest) { earliest >= from }
+  claim every time: Int {
+    if time >= from {
+      @fits(time, change) == (result is some(earliest) and time >= earliest)
+    }
+  }
+
   allowed = @allowed_totals().shifted(-change)
   last_breach = @ledger.by_time.last_outside(from, Int.max_value(), allowed) else return from
   last_breach.checked_add(1)

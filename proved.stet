@@ -1,0 +1,87 @@
+// Laws about several calls, stated with nothing but the calls that a user makes. This file is only
+// here for its proofs, and users can't import it. Its keys are Texts, so that the package is proved
+// for those as well as for Ints.
+
+import ./levels { Amount, Edit, Entry, Limits, Plan }
+
+fn is_accepted(plan: Plan<Text>, key: Text, time: Int, change: Amount) -> Bool {
+  var trial = copy plan
+  trial.add(key, time, change) catch _ { return false }
+  true
+}
+
+pub fn the_largest_withdrawal_is_exact(plan: Plan<Text>, key: Text, time: Int) -> Bool {
+  claim if plan.get(key) is none { result }
+
+  most = plan.largest_withdrawal(time)
+  is_accepted(plan, key, time, -most) and not is_accepted(plan, key, time, -most - 1)
+}
+
+pub fn the_largest_deposit_is_exact(plan: Plan<Text>, key: Text, time: Int) -> Bool {
+  claim if plan.get(key) is none { result }
+
+  most = plan.largest_deposit(time)
+  is_accepted(plan, key, time, most) and not is_accepted(plan, key, time, most + 1)
+}
+
+pub fn nothing_fits_before_the_earliest_fit(
+  plan: Plan<Text>,
+  key: Text,
+  change: Amount,
+  from: Int,
+  time: Int,
+) -> Bool {
+  claim if plan.get(key) is none and time >= from { result }
+
+  is_promised = plan.earliest_fit(change, from) is some(earliest) and time >= earliest
+  is_accepted(plan, key, time, change) == is_promised
+}
+
+// Whatever a batch asks for, and whether or not it's refused, nobody goes short or overflows.
+pub fn no_batch_breaks_a_limit(
+  limits: Limits,
+  opening: Int,
+  batches: [List<Edit<Text>>],
+  time: Int,
+) -> Int {
+  claim if succeeds { limits.floor <= result <= limits.ceiling }
+
+  var plan = Plan<Text>.new(limits, opening)
+  for batch in batches {
+    invariant plan.limits == limits
+
+    plan.apply(batch) catch _ {}
+  }
+
+  plan.level_at(time)
+}
+
+// An entry counts once, from its own time on, and never earlier.
+pub fn an_addition_counts_once(edit plan: Plan<Text>, entry: Entry<Text>, time: Int) -> Bool {
+  claim if succeeds { result }
+
+  before = plan.level_at(time)
+  plan.add(entry.key, entry.time, entry.change)
+  plan.level_at(time) == if time < entry.time { i128(before) } else { before + entry.change }
+}
+
+// A mistake can always be taken back, and leaves no trace in the level.
+pub fn an_addition_can_be_undone(edit plan: Plan<Text>, entry: Entry<Text>, time: Int) -> Bool {
+  claim succeeds and result
+
+  before = plan.level_at(time)
+  plan.add(entry.key, entry.time, entry.change) catch _ { return true }
+  plan.remove(entry.key)
+  plan.level_at(time) == before
+}
+
+// So can a move, and the entry comes back whole.
+pub fn a_move_can_be_undone(edit plan: Plan<Text>, key: Text, time: Int) -> Bool {
+  claim succeeds and result
+
+  before = plan.get(key) else return true
+  plan.reschedule(key, time) catch _ { return true }
+  plan.check([:reschedule(key, before.time)])
+  plan.reschedule(key, before.time)
+  plan.get(key) == before and plan.entries().has(before)
+}
