@@ -37,6 +37,7 @@ pub type Node<K: Ordered + Copy + Owned> {
 
 fn Node.leaf(take entry: Entry<K>) -> Node<K> {
   claim result.is_sound()
+  claim result.is_balanced()
 
   (time, total) = (entry.time, entry.change)
   Node {
@@ -206,6 +207,8 @@ pub fn Tree.insert(edit self, take entry: Entry<K>) {
     if @has(held) { held.key != entry.key }
   }
 
+  claim if (old self).is_balanced() { @is_balanced() and 0 <= @height() - (old self).height() <= 1 }
+
   claim @is_sound()
   claim every other: Entry<K> { @has(other) == ((old self).has(other) or other == old entry) }
   claim every time: Int {
@@ -230,6 +233,8 @@ pub fn Tree.remove(edit self, entry: Entry<K>) {
     @sum_at(time) == (old self).sum_at(time) - entry.change_by(time)
   }
 
+  claim if (old self).is_balanced() { @is_balanced() and 0 <= (old self).height() - @height() <= 1 }
+
   :node(node) = edit self else panic("the entry is in the tree")
   if entry.precedes(node.entry) {
     node.left.remove(entry)
@@ -253,6 +258,8 @@ fn Tree.pop_first(edit self) -> Entry<K> {
     if @has(other) { result.precedes(other) }
   }
 
+  claim if (old self).is_balanced() { @is_balanced() and 0 <= (old self).height() - @height() <= 1 }
+
   claim every time: Int {
     @sum_at(time) == (old self).sum_at(time) - result.change_by(time)
   }
@@ -273,6 +280,11 @@ fn Tree.pop_first(edit self) -> Entry<K> {
 fn Node.rebalance(edit self) {
   proved require @has_sound_parts()
   claim @is_sound(), @holds_same_as(old self)
+  spec taller = max((old @left).height(), (old @right).height())
+  spec gap = taller - min((old @left).height(), (old @right).height())
+  claim if (old @left).is_balanced() and (old @right).is_balanced() and gap <= 2 {
+    @is_balanced() and (@height == taller + 1 or (gap == 2 and @height == taller))
+  }
 
   if @left.height() > @right.height() + 1 {
     if edit @left is :node(child) and child.right.height() > child.left.height() {
@@ -295,6 +307,13 @@ fn Node.rebalance(edit self) {
 fn Node.rotate_left(edit self) {
   proved require @has_sound_parts()
   claim @is_sound(), @holds_same_as(old self)
+  claim old @right is :node(raised)
+    and @left is :node(lowered)
+    and identical(@right, raised.right)
+    and identical(lowered.left, old @left)
+    and identical(lowered.right, raised.left)
+    and lowered.has_right_height()
+    and @has_right_height()
 
   :node(child) = take replace(edit @right, :empty) else panic("the taller side has a node")
   var lowered = replace(edit self, child)
@@ -308,6 +327,13 @@ fn Node.rotate_left(edit self) {
 fn Node.rotate_right(edit self) {
   proved require @has_sound_parts()
   claim @is_sound(), @holds_same_as(old self)
+  claim old @left is :node(raised)
+    and @right is :node(lowered)
+    and identical(@left, raised.left)
+    and identical(lowered.right, old @right)
+    and identical(lowered.left, raised.right)
+    and lowered.has_right_height()
+    and @has_right_height()
 
   :node(child) = take replace(edit @left, :empty) else panic("the taller side has a node")
   var lowered = replace(edit self, child)
@@ -320,7 +346,7 @@ fn Node.rotate_right(edit self) {
 // Works out what the node keeps about its subtree, from what its children keep.
 fn Node.refresh(edit self) {
   proved require @has_sound_parts()
-  claim @is_sound()
+  claim @is_sound(), @has_right_height()
   claim identical(@left, old @left), identical(@entry, old @entry), identical(@right, old @right)
 
   @height = max(@left.height(), @right.height()) + 1
@@ -418,3 +444,18 @@ spec fn Node.holds_same_as(self, other: Node<K>) -> Bool {
   (every entry: Entry<K> { @has(entry) == other.has(entry) })
     and (every time: Int { @sum_at(time) == other.sum_at(time) })
 }
+
+// No node's children differ in height by more than one, which keeps every path short.
+pub spec fn Tree.is_balanced(self) -> Bool {
+  if self is :node(node) { node.is_balanced() } else { true }
+}
+
+spec fn Node.is_balanced(self) -> Bool {
+  @left.is_balanced()
+    and @right.is_balanced()
+    and @has_right_height()
+    and @height >= 1
+    and -1 <= @left.height() - @right.height() <= 1
+}
+
+spec fn Node.has_right_height(self) -> Bool { @height == max(@left.height(), @right.height()) + 1 }
