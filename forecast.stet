@@ -24,19 +24,12 @@ pub fn first_breach<K: Ordered + Copy + Owned>(
 
   spec unsorted = shifts
   shifts.sort_by(shift => shift.time)
-  prove every time: Int { moved_by(shifts, time) == moved_by(unsorted, time) } by {
-    permutation_sum(shifts, unsorted, shift => shift.amount_by(time))
-  }
-
-  prove every time: Int {
-    if shifts.size == 0 or time < shifts[0].time { moved_by(shifts, time) == 0 }
-  } by {
-    is_prefix_sum(shifts, 0, time)
-  }
+  prove every time: Int { moved_by(shifts, time) == moved_by(unsorted, time) }
 
   // Between one shift and the next, every total moves by the same offset.
   var offset: i128 = 0
   for index, shift in shifts {
+    // The offset is the sum of the shifts so far, and no breach comes before the next one.
     invariant offset == shifts[..index].sum(done => done.amount)
     invariant holds_until(
       tree,

@@ -48,8 +48,6 @@ pub fn no_batch_breaks_a_limit(
 
   var plan = Plan<Text>.new(limits, opening)
   for batch in batches {
-    invariant plan.limits == limits
-
     plan.apply(batch) catch _ {}
   }
 

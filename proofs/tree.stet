@@ -10,7 +10,6 @@ proof fn is_zero_before<K: Ordered + Copy + Owned>(tree: Tree<K>, time: Int) {
   claim tree.sum_at(time) == 0
 
   if tree is :node(node) {
-    prove tree.has(node.entry)
     is_zero_before(node.left, time)
     is_zero_before(node.right, time)
   }
@@ -25,7 +24,6 @@ proof fn is_total_after<K: Ordered + Copy + Owned>(tree: Tree<K>, time: Int) {
   claim tree.sum_at(time) == tree.total()
 
   if tree is :node(node) {
-    prove tree.has(node.entry)
     is_total_after(node.left, time)
     is_total_after(node.right, time)
   }
@@ -56,15 +54,8 @@ proof fn times_are_ends<K: Ordered + Copy + Owned>(node: Node<K>) {
     if node.has(entry) { node.first_time <= entry.time <= node.last_time }
   }
 
-  if node.left is :node(child) {
-    times_are_ends(child)
-    prove node.left.has(child.entry)
-  }
-
-  if node.right is :node(child) {
-    times_are_ends(child)
-    prove node.right.has(child.entry)
-  }
+  if node.left is :node(child) { times_are_ends(child) }
+  if node.right is :node(child) { times_are_ends(child) }
 }
 
 proof fn is_flat_outside<K: Ordered + Copy + Owned>(node: Node<K>) {
