@@ -34,6 +34,13 @@ pub fn Ledger.shifts(self, draft: Draft<K>) -> List<Shift> {
 
   var shifts = List<Shift>()
   for key, drafted in draft {
+    // The prover finds this by itself for some types of key, but a user's release needs it for all.
+    invariant every time: Int {
+      moved_by(shifts, time)
+          + _rest.entry_list().sum(entry => @moved_by_entry(entry.key, entry.value, time))
+        == @moved_by_draft(draft, time)
+    }
+
     if @by_key.get(key) is some(before) {
       shifts.push(Shift { time: before.time, amount: -before.change })
     }

@@ -83,3 +83,15 @@ pub fn a_move_can_be_undone(edit plan: Plan<Text>, key: Text, time: Int) -> Bool
   plan.reschedule(key, before.time)
   plan.get(key) == before and plan.entries().has(before)
 }
+
+// A user's release proves much of the package again for its own type of key. This has those proofs
+// tried here for a record, so that one which only works for simple keys is noticed.
+pub data OrderLine { order: Text, line: Int }
+
+OrderLine is Ordered
+
+pub fn apply_with_record_keys(edit plan: Plan<OrderLine>, edits: [Edit<OrderLine>]) {
+  claim succeeds == (old plan).accepts(edits)
+
+  plan.apply(edits)
+}
