@@ -23,3 +23,9 @@ SPEC.md leaves these open. Each has the answer that the package gives today.
    it never does.
 
 ## Other rules
+- A plan's limits and opening level are fixed when it's made.
+- An entry's change may be 0, and a time may be negative. The package has no clock, so an entry in
+  the past can be edited like any other.
+- Each edit in a batch sees the keys that the edits before it leave. So a batch can remove a key and
+  add it again, which is how to alter an entry's amount.
+- If a batch both misuses a key and would break a limit, the refusal is about the key.

@@ -1,2 +1,60 @@
 # levels
-An ordered map of dated gains and losses, whose running level stays between a floor and a ceiling.
+An ordered map of dated gains and losses, whose running level stays between a floor and a ceiling. Use it to plan stock, a tank or a battery: it tells you whether taking something out on Tuesday causes a shortage next month, how much you could take, and when the rest would fit.
+
+Add it to your program with `stet add PATH/TO/THIS/FOLDER planning/levels`, and then:
+
+```stet
+import planning/levels { Limits, Plan }
+
+fn main() {
+  var tank = Plan<Text>.new(Limits { floor: 100, ceiling: 1000 }, opening: 600)
+  tank.add("orchard", 12, -350)  // A key, a time and a change.
+  tank.add("tanker", 20, 700)
+
+  // This prints "the level would be -50 at time 12, below the floor".
+  tank.add("pond", 2, -300) catch refusal { Console.print("{refusal}") }
+
+  Console.print("{tank.largest_withdrawal(2)}")  // 150
+  if tank.earliest_fit(-300, 2) is some(day) { tank.add("pond", day, -300) }  // Day 20
+
+  // The tanker can't be late by itself, but it can if the pond waits for it.
+  tank.apply([:reschedule("tanker", 25), :reschedule("pond", 25)])
+  Console.print("{tank.level_at(25)}")  // 650
+}
+```
+demo/main.stet is a longer example, which `stet run demo/main.stet` runs.
+
+## Calls
+A time is an Int in any unit, such as a day's number or a Moment's `ms()`. The level at a time is the opening level plus every change at or before it, so changes at the same time count together. A key is any type that can be ordered and be a Map's key. A change is an `Amount`, an i128 from -2^64 to 2^64, so that it can span any two limits. You can pass an Int for one, and `Int(amount)` converts back.
+
+| Call | What it does |
+|-|-|
+| `Plan<K>.new(limits, opening)` | Makes an empty plan. The opening level is 0 unless you give it, and has to be within the limits. |
+| `add(key, time, change)`, `remove(key)`, `reschedule(key, time)` | Makes one edit, or refuses it. |
+| `apply(edits)` | Makes a whole batch, or none of it. Only the plan that it leaves has to be within the limits. |
+| `check(edits)` | Fails as `apply` would, and changes nothing. |
+| `largest_withdrawal(time)`, `largest_deposit(time)` | Returns the most that a new entry could take out, or put in, at that time. |
+| `earliest_fit(change, from)` | Returns the first time, from `from` on, at which that change would be accepted, or none. A withdrawal is negative. |
+| `level_at(time)`, `get(key)`, `size()` | Reads the plan. |
+| `entries()`, `entries_between(from, to)` | Lists entries by time and then by key. The range includes both ends. |
+
+A refused edit fails with a `Refusal`. That's `:below_floor(breach)` or `:above_ceiling(breach)`, with the first `breach.time` at which the limit would break and the `breach.level` there, or else `:duplicate_key(key)` or `:unknown_key(key)`.
+
+To save a plan, keep its `limits`, `opening` and `entries()`. To load it, add the entries in one batch, since they might not be accepted one at a time.
+
+An edit or a search takes O(log n) time for n entries (amortized for an edit), and a batch or a listing adds to that for each of its items. With a million entries in random order, we measured a few microseconds a call.
+
+## What's proved
+These hold for every plan, time and amount. The package is generic, and the proofs are checked with Text keys, and most with Int keys too.
+- The level is within its limits at every time, and is the opening level plus the changes so far.
+- An edit or a batch is accepted exactly when it uses its keys properly and leaves the level within its limits.
+- A refusal names the first edit that misuses a key, or else the first time that a limit would break, which limit, and the level there. It changes nothing.
+- An accepted edit or batch leaves the entries that it asked for, and all the others as they were. An addition or a move can always be undone straight away.
+- The largest withdrawal or deposit is accepted, and one unit more is refused.
+- A change is accepted at its earliest fit and at every later time, and at none from `from` until then. If there's no earliest fit, it isn't accepted at any time from `from` on.
+- A listing has exactly the entries in its range, once each and in order.
+- The tree stays balanced.
+
+The proofs cover calls that return or fail. That no call panics or runs forever is only tested: overflow and the tree's own assumptions are checked at run time, and only a bug here could fail those checks. An i128 that's too large to be an `Amount` panics where you pass it.
+
+`size()`, the wording of messages and the speed are only tested too. tests/model.tests compares plans with a plain list of entries, and test/scale.stet times a large one.
