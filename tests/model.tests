@@ -1,6 +1,6 @@
-// Compares a Plan with a plain list of entries, written from SPEC.md, that tries every day in turn.
+// Compares a Plan with a plain list of entries, written from SPEC.md, that tries each time in turn.
 
-import levels { Breach, Edit, Entry, Limits, Plan, Refusal }
+import levels { Amount, Breach, Edit, Entry, Limits, Plan, Refusal }
 import random
 
 const last_day = 7
@@ -19,7 +19,37 @@ type Step =
   | remove_pick(Name)
   | reschedule_pick(Name, Day)
 
-data Model { limits: Limits, opening: Int, entries: List<Entry<Int>> = [] }
+// The times and changes that the Days and Smalls in some steps stand for.
+data Scale { times: List<Int>, changes: List<Amount> }
+
+fn small_scale() -> Scale {
+  Scale {
+    times: List.filled_by(last_day + 1, day => Int(day)),
+    changes: List.filled_by(13, index => Amount(index - 6)),
+  }
+}
+
+const least = Int.min_value()
+const most = Int.max_value()
+const edges: List<Int> = [least, least + 1, -1, 0, 1, most - 2, most - 1, most]
+
+// Each change but the two largest takes a level from one of the edges to another.
+fn extreme_scale() -> Scale {
+  gains: List<Amount> = [1, (1 << 63) - 1, 1 << 63, (1 << 64) - 2, (1 << 64) - 1, 1 << 64]
+  Scale { times: edges, changes: gains.reversed().map(gain => Amount(-gain)) + [0] + gains }
+}
+
+fn Scale.change(self, small: Small) -> Amount { @changes[small + 6] }
+
+// The times that an entry can have, and those on either side of them, in order.
+fn Scale.times_to_try(self) -> List<Int> {
+  var times = @times.flat_map(time => [-1, 0, 1].filter_map(step => time.checked_add(step)))
+  times.sort()
+  times.dedup()
+  times
+}
+
+data Model { limits: Limits, opening: Int, times: List<Int>, entries: List<Entry<Int>> = [] }
 
 fn Model.level_at(self, day: Int) -> i128 {
   @opening + @entries.filter(entry => entry.time <= day).sum(entry => entry.change)
@@ -45,7 +75,7 @@ fn Model.apply(edit self, edits: [Edit<Int>]) -> Refusal<Int>? {
     }
   }
 
-  for time in -1..=last_day + 1 {
+  for time in @times {
     level = next.level_at(time)
     if level < @limits.floor { return :below_floor(Breach { time, level }) }
     if level > @limits.ceiling { return :above_ceiling(Breach { time, level }) }
@@ -60,13 +90,13 @@ fn Model.accepts(self, day: Int, change: i128) -> Bool {
   trial.apply([:add(-1, day, change)]) is none
 }
 
-fn Model.edit_for(self, step: Step) -> Edit<Int> {
+fn Model.edit_for(self, step: Step, scale: Scale) -> Edit<Int> {
   match step {
-    :add(key, day, change) => :add(key, day, change)
+    :add(key, day, small) => :add(key, scale.times[day], scale.change(small))
     :remove(key) => :remove(key)
-    :reschedule(key, day) => :reschedule(key, day)
+    :reschedule(key, day) => :reschedule(key, scale.times[day])
     :remove_pick(pick) => :remove(@picked(pick))
-    :reschedule_pick(pick, day) => :reschedule(@picked(pick), day)
+    :reschedule_pick(pick, day) => :reschedule(@picked(pick), scale.times[day])
   }
 }
 
@@ -95,14 +125,18 @@ fn forecast_of(plan: Plan<Int>, edits: [Edit<Int>]) -> Refusal<Int>? {
   none
 }
 
-fn expect_same(plan: Plan<Int>, model: Model, change: Small) {
+fn expect_same(plan: Plan<Int>, model: Model, change: Amount) {
+  in_order = model.entries.sorted_by(entry => (entry.time, entry.key))
   expect plan.size() == model.entries.size
-  expect plan.entries() == model.entries.sorted_by(entry => (entry.time, entry.key))
+  expect plan.entries() == in_order
   expect model.entries.all(entry => plan.get(entry.key) == entry)
 
   var earliest: Int? = none
-  for day in reverse -1..=last_day + 1 {
+  for day in reverse model.times {
     expect plan.level_at(day) == model.level_at(day)
+    for to in model.times {
+      expect plan.entries_between(day, to) == in_order.filter(entry => day <= entry.time <= to)
+    }
 
     withdrawal = plan.largest_withdrawal(day)
     expect model.accepts(day, -withdrawal) and not model.accepts(day, -withdrawal - 1)
@@ -117,31 +151,60 @@ fn expect_same(plan: Plan<Int>, model: Model, change: Small) {
 // Most batches are short, since a long random one nearly always misuses a key.
 type BatchSize = Int where 1 <= it <= 4
 
-test "a plan agrees with a plain list" (
-  opening: Small,
-  below: Margin,
-  above: Margin,
-  steps: List<(Step, BatchSize, Small)>,
-) {
-  limits = Limits { floor: opening - below, ceiling: opening + above }
-  var plan = Plan<Int>.new(limits, opening), model = Model { limits, opening }
+type Steps = List<(Step, BatchSize, Small)>
+
+fn expect_agreement(limits: Limits, opening: Int, scale: Scale, steps: Steps) {
+  var plan = Plan<Int>.new(limits, opening)
+  var model = Model { limits, opening, times: scale.times_to_try() }
   var batch = List<Edit<Int>>()
   for (step, batch_size, probe) in steps {
-    batch.push(model.edit_for(step))
+    batch.push(model.edit_for(step, scale))
     if batch.size < batch_size { continue }
 
     expected = model.apply(batch)
     expect forecast_of(plan, batch) == expected
     expect refusal_of(edit plan, batch) == expected
-    expect_same(plan, model, probe)
+    expect_same(plan, model, scale.change(probe))
     batch.clear()
   }
+}
+
+test "a plan agrees with a plain list" (
+  opening: Small,
+  below: Margin,
+  above: Margin,
+  steps: Steps,
+) {
+  limits = Limits { floor: opening - below, ceiling: opening + above }
+  expect_agreement(limits, opening, small_scale(), steps)
+}
+
+test "they agree at the ends of every range" (picks: [Day; 3], steps: Steps) {
+  levels = picks.map(pick => edges[pick]).sorted()
+  expect_agreement(
+    Limits { floor: levels[0], ceiling: levels[2] },
+    levels[1],
+    extreme_scale(),
+    steps,
+  )
+}
+
+test "they agree for any limits, times and changes" (
+  numbers: [Int; 3],
+  times: [Int; 8],
+  changes: [Amount; 13],
+  steps: Steps,
+) {
+  levels = numbers.sorted()
+  scale = Scale { times: copy times[..], changes: copy changes[..] }
+  expect_agreement(Limits { floor: levels[0], ceiling: levels[2] }, levels[1], scale, steps)
 }
 
 test "a long run with a deep tree agrees with a plain list" {
   set_time_limit(120s)
   limits = Limits { floor: -15, ceiling: 20 }
-  var plan = Plan<Int>.new(limits), model = Model { limits, opening: 0 }, rng = random.new(1)
+  var plan = Plan<Int>.new(limits), rng = random.new(1)
+  var model = Model { limits, opening: 0, times: small_scale().times_to_try() }
   for round in 0..1500 {
     var batch = List<Edit<Int>>()
     for _ in 0..=rng.below(3) {
@@ -162,4 +225,32 @@ test "a long run with a deep tree agrees with a plain list" {
   }
 
   expect plan.size() > 100
+}
+
+// Most of the generated steps above are refused at this scale, so their plans stay small. Here a
+// batch can add a change along with its opposite, so the totals of subtrees go far past any Int.
+test "a long run at the ends of every range agrees with a plain list" {
+  set_time_limit(120s)
+  (limits, scale) = (Limits { floor: least, ceiling: most }, extreme_scale())
+  opening = each(least, 0, most)
+  var plan = Plan<Int>.new(limits, opening), rng = random.new(1)
+  var model = Model { limits, opening, times: scale.times_to_try() }
+  for round in 0..400 {
+    (time, change) = (scale.times[rng.below(last_day + 1)], scale.change(rng.below(13) - 6))
+    key = rng.choice(model.entries)?.key else 0
+
+    // A pair's gain is ordered before all the losses at its time.
+    batch: List<Edit<Int>> = match rng.below(6) {
+      0 | 1 => [:add(round, time, change.abs()), :add(round + 1000, time, -change.abs())]
+      2 => [:add(round, time, change)]
+      3 => [:add(round, time, -plan.largest_withdrawal(time))]
+      4 => [:reschedule(key, time)]
+      else => [:remove(key)]
+    }
+
+    expect refusal_of(edit plan, batch) == model.apply(batch)
+    if round % 50 == 0 { expect_same(plan, model, change) }
+  }
+
+  expect plan.size() > 200
 }
