@@ -10,7 +10,7 @@ pub type Ledger<K: Key + Ordered + Copy + Owned> {
   pub readonly by_key: Map<K, Dated>,
   pub readonly by_time: Tree<K>,
 }
-  claim @by_time.is_sound(), @by_time.is_balanced()
+  claim @by_time.is_sound(), @by_time.is_balanced(), @by_time.size() == @by_key.size
   claim every entry: Entry<K> {
     @by_time.has(entry)
       == (@by_key.get(entry.key) == Dated { time: entry.time, change: entry.change })

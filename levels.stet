@@ -71,7 +71,10 @@ Refusal<K: Shown> is Shown {
 // A plan with no entries, whose level is the opening level at every time.
 pub fn Plan.new(limits: Limits, opening: Int = 0) -> Plan<K> fails BadOpening {
   claim succeeds == limits.allows(opening)
-  claim if succeeds { result.limits == limits and result.opening == opening }
+  claim if succeeds {
+    result.limits == limits and result.opening == opening and result.size() == 0
+  }
+
   claim if succeeds {
     every key: K { result.get(key) is none }
   }
@@ -81,7 +84,11 @@ pub fn Plan.new(limits: Limits, opening: Int = 0) -> Plan<K> fails BadOpening {
 }
 
 // The number of entries.
-pub fn Plan.size(self) -> Size { @ledger.by_key.size }
+pub fn Plan.size(self) -> Size {
+  claim result == @entries().size
+
+  @ledger.by_key.size
+}
 
 pub fn Plan.get(self, key: K) -> Entry<K>? {
   claim (result is not none) == @ledger.by_key.has(key)
@@ -96,7 +103,10 @@ pub fn Plan.get(self, key: K) -> Entry<K>? {
 // Every entry, in order of time and then of key.
 pub fn Plan.entries(self) -> List<Entry<K>> {
   claim every entry: Entry<K> { result.has(entry) == (@get(entry.key) == entry) }
-  claim tree.is_in_order(result)
+  claim tree.is_in_order(result), result.size == @ledger.by_key.size
+  claim every time: Int {
+    @level(time) == @opening + result.sum(entry => entry.change_by(time))
+  }
 
   @entries_between(Int.min_value(), Int.max_value())
 }

@@ -174,6 +174,10 @@ pub fn Tree.between(self, from: Int, to: Int) -> List<Entry<K>> {
   }
 
   claim is_in_order(result)
+  claim if is_all_time(from, to) {
+    result.size == @size()
+      and every time: Int { result.sum(entry => entry.change_by(time)) == @sum_at(time) }
+  }
 
   var found = List<Entry<K>>()
   @collect(from, to, edit found)
@@ -193,6 +197,12 @@ fn Tree.collect(self, from: Int, to: Int, edit found: List<Entry<K>>) {
   }
 
   claim is_in_order(found)
+  claim if is_all_time(from, to) {
+    found.size == (old found).size + @size() and every time: Int {
+      found.sum(entry => entry.change_by(time))
+        == (old found).sum(entry => entry.change_by(time)) + @sum_at(time)
+    }
+  }
 
   :node(node) = self else return
   if from <= node.entry.time { node.left.collect(from, to, edit found) }
@@ -209,7 +219,7 @@ pub fn Tree.insert(edit self, take entry: Entry<K>) {
 
   claim if (old self).is_balanced() { @is_balanced() and 0 <= @height() - (old self).height() <= 1 }
 
-  claim @is_sound()
+  claim @is_sound(), @size() == (old self).size() + 1
   claim every other: Entry<K> { @has(other) == ((old self).has(other) or other == old entry) }
   claim every time: Int {
     @sum_at(time) == (old self).sum_at(time) + (old entry).change_by(time)
@@ -227,7 +237,7 @@ pub fn Tree.insert(edit self, take entry: Entry<K>) {
 // Removes an entry, which has to be in the tree.
 pub fn Tree.remove(edit self, entry: Entry<K>) {
   proved require @is_sound(), @has(entry)
-  claim @is_sound()
+  claim @is_sound(), @size() == (old self).size() - 1
   claim every other: Entry<K> { @has(other) == ((old self).has(other) and other != entry) }
   claim every time: Int {
     @sum_at(time) == (old self).sum_at(time) - entry.change_by(time)
@@ -252,7 +262,7 @@ pub fn Tree.remove(edit self, entry: Entry<K>) {
 
 fn Tree.pop_first(edit self) -> Entry<K> {
   proved require @is_sound()
-  claim @is_sound()
+  claim @is_sound(), @size() == (old self).size() - 1
   claim every other: Entry<K> { (old self).has(other) == (@has(other) or other == result) }
   claim every other: Entry<K> {
     if @has(other) { result.precedes(other) }
@@ -378,10 +388,26 @@ pub spec fn is_in_order<K: Ordered + Copy + Owned>(entries: [Entry<K>]) -> Bool 
   }
 }
 
+spec fn is_all_time(from: Int, to: Int) -> Bool {
+  from == Int.min_value() and to == Int.max_value()
+}
+
 pub spec fn Tree.has(self, entry: Entry<K>) -> Bool { self is :node(node) and node.has(entry) }
 
 spec fn Node.has(self, entry: Entry<K>) -> Bool {
   @left.has(entry) or @entry == entry or @right.has(entry)
+}
+
+pub spec fn Tree.size(self) -> Int {
+  claim result >= 0
+
+  if self is :node(node) { node.size() } else { 0 }
+}
+
+spec fn Node.size(self) -> Int {
+  claim result >= 1
+
+  @left.size() + 1 + @right.size()
 }
 
 // The running total at a time, worked out from the entries alone.
@@ -441,7 +467,8 @@ spec fn Node.has_sound_parts(self) -> Bool {
 }
 
 spec fn Node.holds_same_as(self, other: Node<K>) -> Bool {
-  (every entry: Entry<K> { @has(entry) == other.has(entry) })
+  @size() == other.size()
+    and (every entry: Entry<K> { @has(entry) == other.has(entry) })
     and (every time: Int { @sum_at(time) == other.sum_at(time) })
 }
 
