@@ -76,7 +76,7 @@ pub fn Plan.new(limits: Limits, opening: Int = 0) -> Plan<K> fails BadOpening {
   }
 
   claim if succeeds {
-    every key: K { result.get(key) is none }
+    (every key: K { result.get(key) is none }) and every time: Int { result.level(time) == opening }
   }
 
   if not (limits.floor <= opening <= limits.ceiling) { fail BadOpening { limits, opening } }

@@ -84,6 +84,46 @@ pub fn a_move_can_be_undone(edit plan: Plan<Text>, key: Text, time: Int) -> Bool
   plan.get(key) == before and plan.entries().has(before)
 }
 
+// README.md's way to save and load a plan always works, and gives the same entries and levels.
+pub fn a_saved_plan_loads(plan: Plan<Text>, key: Text, time: Int) -> Bool {
+  claim succeeds and result
+
+  entries = plan.entries()
+  edits = entries.map(entry => Edit<Text>.add(entry.key, entry.time, entry.change))
+  var loaded = Plan<Text>.new(plan.limits, plan.opening)
+  proof adds_each_entry(loaded, entries, edits)
+  loaded.apply(edits)
+  loaded.get(key) == plan.get(key) and loaded.level_at(time) == plan.level_at(time)
+}
+
+// What a batch of additions, each with a key of its own, would leave in an empty plan.
+proof fn adds_each_entry(empty: Plan<Text>, entries: [Entry<Text>], edits: [Edit<Text>]) {
+  require every key: Text { empty.get(key) is none }
+  require every time: Int { empty.level(time) == empty.opening }
+  require edits.size == entries.size
+  require every index, entry in entries {
+    edits[index] == :add(entry.key, entry.time, entry.change)
+  }
+
+  require every j in 0..entries.size {
+    every i in 0..j { entries[i].key != entries[j].key }
+  }
+
+  claim empty.keys_are_right(edits)
+  claim every entry in entries { empty.entry_after(edits, entry.key) == entry }
+  claim every key: Text {
+    if empty.entry_after(edits, key) is some(entry) { entry.key == key and entries.has(entry) }
+  }
+
+  claim every time: Int {
+    empty.level_after(edits, time) == empty.opening + entries.sum(entry => entry.change_by(time))
+  }
+
+  if entries.size > 0 {
+    adds_each_entry(empty, entries[..entries.size - 1], edits[..edits.size - 1])
+  }
+}
+
 // A user's release proves much of the package again for its own type of key. This has those proofs
 // tried here for a record, so that one which only works for simple keys is noticed.
 pub data OrderLine { order: Text, line: Int }

@@ -148,6 +148,13 @@ fn expect_same(plan: Plan<Int>, model: Model, change: Amount) {
   }
 }
 
+// Saves a plan and loads it again, as README.md says to.
+fn reloaded(plan: Plan<Int>) -> Plan<Int> {
+  var loaded = Plan<Int>.new(plan.limits, plan.opening)
+  loaded.apply(plan.entries().map(entry => Edit<Int>.add(entry.key, entry.time, entry.change)))
+  loaded
+}
+
 // Most batches are short, since a long random one nearly always misuses a key.
 type BatchSize = Int where 1 <= it <= 4
 
@@ -167,6 +174,8 @@ fn expect_agreement(limits: Limits, opening: Int, scale: Scale, steps: Steps) {
     expect_same(plan, model, scale.change(probe))
     batch.clear()
   }
+
+  expect_same(reloaded(plan), model, 1)
 }
 
 test "a plan agrees with a plain list" (
@@ -225,6 +234,7 @@ test "a long run with a deep tree agrees with a plain list" {
   }
 
   expect plan.size() > 100
+  expect_same(reloaded(plan), model, 1)
 }
 
 // Most of the generated steps above are refused at this scale, so their plans stay small. Here a
@@ -253,4 +263,5 @@ test "a long run at the ends of every range agrees with a plain list" {
   }
 
   expect plan.size() > 200
+  expect_same(reloaded(plan), model, 1)
 }
