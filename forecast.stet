@@ -1,7 +1,7 @@
 // Works out what some changes would do to a tree's running totals, without making them.
 
 import ./span { Span }
-import ./tree { Amount, Tree }
+import ./tree { Amount, Tree, max_change }
 
 // An amount that's added to every running total from its time on.
 pub data Shift { time: Int, amount: Amount }
@@ -14,6 +14,8 @@ pub fn first_breach<K: Ordered + Copy + Owned>(
   take shifts: List<Shift>,
 ) -> (Int, i128)? {
   proved require tree.is_sound(), tree.stays_in(allowed, Int.min_value(), Int.max_value())
+  proved require allowed.is_within(max_change)
+  claim never panics except ["deep recursion"]
   claim if result is some((time, total)) {
     total == tree.sum_at(time) + moved_by(old shifts, time)
       and not allowed.has(total)
@@ -31,6 +33,7 @@ pub fn first_breach<K: Ordered + Copy + Owned>(
   for index, shift in shifts {
     // The offset is the sum of the shifts so far, and no breach comes before the next one.
     invariant offset == shifts[..index].sum(done => done.amount)
+    invariant -index * max_change <= offset <= index * max_change
     invariant holds_until(
       tree,
       allowed,

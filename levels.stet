@@ -70,6 +70,7 @@ Refusal<K: Shown> is Shown {
 
 // A plan with no entries, whose level is the opening level at every time.
 pub fn Plan.new(limits: Limits, opening: Int = 0) -> Plan<K> fails BadOpening {
+  claim never panics
   claim succeeds == limits.allows(opening)
   claim if succeeds {
     result.limits == limits and result.opening == opening and result.size() == 0
@@ -85,12 +86,14 @@ pub fn Plan.new(limits: Limits, opening: Int = 0) -> Plan<K> fails BadOpening {
 
 // The number of entries.
 pub fn Plan.size(self) -> Size {
+  claim never panics
   claim result == @entries().size
 
   @ledger.by_key.size
 }
 
 pub fn Plan.get(self, key: K) -> Entry<K>? {
+  claim never panics
   claim (result is not none) == @ledger.by_key.has(key)
   claim if result is some(entry) {
     entry.key == key and @ledger.by_key[key] == Dated { time: entry.time, change: entry.change }
@@ -102,6 +105,8 @@ pub fn Plan.get(self, key: K) -> Entry<K>? {
 
 // Every entry, in order of time and then of key.
 pub fn Plan.entries(self) -> List<Entry<K>> {
+  claim never panics except ["deep recursion"]
+  claim terminates
   claim every entry: Entry<K> { result.has(entry) == (@get(entry.key) == entry) }
   claim tree.is_in_order(result), result.size == @ledger.by_key.size
   claim every time: Int {
@@ -113,6 +118,8 @@ pub fn Plan.entries(self) -> List<Entry<K>> {
 
 // The entries from one time to another, including both, in order of time and then of key.
 pub fn Plan.entries_between(self, from: Int, to: Int) -> List<Entry<K>> {
+  claim never panics except ["deep recursion"]
+  claim terminates
   claim every entry: Entry<K> {
     result.has(entry) == (@get(entry.key) == entry and from <= entry.time <= to)
   }
@@ -124,6 +131,8 @@ pub fn Plan.entries_between(self, from: Int, to: Int) -> List<Entry<K>> {
 
 // The level at a time, counting all of that time's changes.
 pub fn Plan.level_at(self, time: Int) -> Int {
+  claim never panics except ["deep recursion"]
+  claim terminates
   claim result == @level(time)
   claim @limits.floor <= result <= @limits.ceiling
 
@@ -132,6 +141,8 @@ pub fn Plan.level_at(self, time: Int) -> Int {
 
 // The most that a new entry could take out at a time, without a shortage then or later.
 pub fn Plan.largest_withdrawal(self, time: Int) -> Amount {
+  claim never panics except ["deep recursion"]
+  claim terminates
   claim result >= 0, @fits(time, -result), not @fits(time, -result - 1)
 
   @ledger.by_time.extremes(time, Int.max_value()).low - @allowed_totals().low
@@ -139,6 +150,8 @@ pub fn Plan.largest_withdrawal(self, time: Int) -> Amount {
 
 // The most that a new entry could put in at a time, without an overflow then or later.
 pub fn Plan.largest_deposit(self, time: Int) -> Amount {
+  claim never panics except ["deep recursion"]
+  claim terminates
   claim result >= 0, @fits(time, result), not @fits(time, result + 1)
 
   @allowed_totals().high - @ledger.by_time.extremes(time, Int.max_value()).high
@@ -147,6 +160,8 @@ pub fn Plan.largest_deposit(self, time: Int) -> Amount {
 // The earliest time, at or after `from`, at which a new entry with this change would be accepted,
 // or none if it never would. A withdrawal is a negative change. It fits at every later time too.
 pub fn Plan.earliest_fit(self, change: Amount, from: Int) -> Int? {
+  claim never panics except ["deep recursion"]
+  claim terminates
   claim if result is some(earliest) { earliest >= from }
   claim every time: Int {
     if time >= from {
@@ -161,6 +176,8 @@ pub fn Plan.earliest_fit(self, change: Amount, from: Int) -> Int? {
 
 // Adds an entry under a new key.
 pub fn Plan.add(edit self, key: K, time: Int, change: Amount) fails Refusal<K> {
+  claim never panics except ["deep recursion"]
+  claim terminates
   claim succeeds == ((old self).get(key) is none and (old self).fits(time, change))
   claim if fails refusal { (old self).explains([:add(key, time, change)], refusal) }
   claim if succeeds {
@@ -172,6 +189,8 @@ pub fn Plan.add(edit self, key: K, time: Int, change: Amount) fails Refusal<K> {
 
 // Removes an entry. That can be refused too, if later entries depend on it.
 pub fn Plan.remove(edit self, key: K) fails Refusal<K> {
+  claim never panics except ["deep recursion"]
+  claim terminates
   claim succeeds == (old self).accepts([:remove(key)])
   claim if fails refusal { (old self).explains([:remove(key)], refusal) }
   claim if succeeds { @get(key) is none and @keeps_others(old self, key) }
@@ -181,6 +200,8 @@ pub fn Plan.remove(edit self, key: K) fails Refusal<K> {
 
 // Moves an entry to another time.
 pub fn Plan.reschedule(edit self, key: K, time: Int) fails Refusal<K> {
+  claim never panics except ["deep recursion"]
+  claim terminates
   claim succeeds == (old self).accepts([:reschedule(key, time)])
   claim if fails refusal { (old self).explains([:reschedule(key, time)], refusal) }
   claim if succeeds {
@@ -195,6 +216,8 @@ pub fn Plan.reschedule(edit self, key: K, time: Int) fails Refusal<K> {
 // Makes all of the edits, or none. Each edit sees the keys that those before it leave, and the
 // first to misuse a key is reported. The limits only apply to the plan that the whole batch leaves.
 pub fn Plan.apply(edit self, edits: [Edit<K>]) fails Refusal<K> {
+  claim never panics except ["deep recursion"]
+  claim terminates
   claim succeeds == (old self).accepts(edits)
   claim if fails refusal { (old self).explains(edits, refusal) }
   claim if succeeds {
@@ -212,6 +235,8 @@ pub fn Plan.apply(edit self, edits: [Edit<K>]) fails Refusal<K> {
 
 // Fails exactly as `apply` would, but never changes the plan.
 pub fn Plan.check(self, edits: [Edit<K>]) fails Refusal<K> {
+  claim never panics except ["deep recursion"]
+  claim terminates
   claim succeeds == @accepts(edits)
   claim if fails refusal { @explains(edits, refusal) }
 

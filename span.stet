@@ -15,3 +15,8 @@ pub fn Span.joined(self, other: Span) -> Span {
 pub fn Span.shifted(self, amount: i128) -> Span {
   Span { low: @low + amount, high: @high + amount }
 }
+
+// Neither end is further than this from 0.
+pub spec fn Span.is_within(self, distance: Int) -> Bool {
+  -distance <= @low <= distance and -distance <= @high <= distance
+}

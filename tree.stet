@@ -11,7 +11,12 @@ import ./span { Span }
 
 // A change in the level. It's wider than an Int so that it can take a level from any Int to any
 // other, and one unit past it.
-pub type Amount = i128 where -(1 << 64) <= it <= 1 << 64
+pub type Amount = i128 where -max_change <= it <= max_change
+
+pub const max_change: i128 = 1 << 64
+
+// No Map or List is larger than this, so no total can come near the end of an i128's range.
+const max_size = 1 << 56
 
 // A gain, or if the change is negative a loss, that counts from its time on.
 pub data Entry<K> { key: K, time: Int, change: Amount }
@@ -103,7 +108,7 @@ fn Node.extremes_of_children(self, from: Int, to: Int) -> Span {
 // The first time, from one time to another, at which the running total is outside a span.
 pub fn Tree.first_outside(self, from: Int, to: Int, allowed: Span) -> Int? {
   require from <= to
-  proved require @is_sound()
+  proved require @is_sound(), allowed.is_within((1 << 126) - @size() * max_change)
   claim if result is some(found) {
     from <= found <= to
       and not @stays_in(allowed, found, found)
@@ -128,7 +133,7 @@ pub fn Tree.first_outside(self, from: Int, to: Int, allowed: Span) -> Int? {
 // The last time, from one time to another, at which the running total is outside a span.
 pub fn Tree.last_outside(self, from: Int, to: Int, allowed: Span) -> Int? {
   require from <= to
-  proved require @is_sound()
+  proved require @is_sound(), allowed.is_within((1 << 126) - @size() * max_change)
   claim if result is some(found) {
     from <= found <= to
       and not @stays_in(allowed, found, found)
@@ -212,7 +217,7 @@ fn Tree.collect(self, from: Int, to: Int, edit found: List<Entry<K>>) {
 
 // Adds an entry, whose key mustn't be in the tree already.
 pub fn Tree.insert(edit self, take entry: Entry<K>) {
-  proved require @is_sound()
+  proved require @is_sound(), @size() < max_size
   proved require every held: Entry<K> {
     if @has(held) { held.key != entry.key }
   }
@@ -261,7 +266,7 @@ pub fn Tree.remove(edit self, entry: Entry<K>) {
 }
 
 fn Tree.pop_first(edit self) -> Entry<K> {
-  proved require @is_sound()
+  proved require @is_sound(), self is :node(_)
   claim @is_sound(), @size() == (old self).size() - 1
   claim every other: Entry<K> { (old self).has(other) == (@has(other) or other == result) }
   claim every other: Entry<K> {
@@ -412,10 +417,14 @@ spec fn Node.size(self) -> Int {
 
 // The running total at a time, worked out from the entries alone.
 pub spec fn Tree.sum_at(self, time: Int) -> Int {
+  claim -@size() * max_change <= result <= @size() * max_change
+
   if self is :node(node) { node.sum_at(time) } else { 0 }
 }
 
 spec fn Node.sum_at(self, time: Int) -> Int {
+  claim -@size() * max_change <= result <= @size() * max_change
+
   @left.sum_at(time) + @entry.change_by(time) + @right.sum_at(time)
 }
 
@@ -445,6 +454,8 @@ pub spec fn Tree.is_sound(self) -> Bool {
 spec fn Node.is_sound(self) -> Bool {
   @has_sound_parts()
     and @total == @left.total() + @entry.change + @right.total()
+    and -@size() * max_change <= @total <= @size() * max_change
+    and 1 <= @height <= @size()
     and @first_time == (if @left is :node(child) { child.first_time } else { @entry.time })
     and @last_time == (if @right is :node(child) { child.last_time } else { @entry.time })
     and if @inner is some(span) {
@@ -458,6 +469,7 @@ spec fn Node.is_sound(self) -> Bool {
 spec fn Node.has_sound_parts(self) -> Bool {
   @left.is_sound()
     and @right.is_sound()
+    and @size() <= max_size
     and (every other: Entry<K> {
       if @left.has(other) { other.precedes(@entry) }
     })
