@@ -1,7 +1,7 @@
 // A plan's entries, kept both by key and by time. It knows nothing of limits.
 
 import ./forecast { Shift, moved_by }
-import ./tree { Amount, Entry, Tree }
+import ./tree { Amount, Entry, Tree, balance_keeps_it_shallow }
 
 // An entry without its key.
 pub data Dated { time: Int, change: Amount }
@@ -10,7 +10,8 @@ pub type Ledger<K: Key + Ordered + Copy + Owned> {
   pub readonly by_key: Map<K, Dated>,
   pub readonly by_time: Tree<K>,
 }
-  claim @by_time.is_sound(), @by_time.is_balanced(), @by_time.size() == @by_key.size
+  claim @by_time.is_sound(), @by_time.is_balanced(), @by_time.is_shallow()
+  claim @by_time.size() == @by_key.size
   claim every entry: Entry<K> {
     @by_time.has(entry)
       == (@by_key.get(entry.key) == Dated { time: entry.time, change: entry.change })
@@ -77,6 +78,8 @@ fn Ledger.set(edit self, key: K, dated: Dated?) {
     @by_key[key] = after
     @by_time.insert(after.with_key(key))
   }
+
+  proof balance_keeps_it_shallow(@by_time)
 }
 
 pub fn Dated.with_key<K: Owned>(self, take key: K) -> Entry<K> {

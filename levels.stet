@@ -8,6 +8,7 @@ pub module
 
 part rules
 
+import cost
 import ./forecast
 import ./ledger { Dated, Draft, Ledger }
 import ./span { Span }
@@ -132,7 +133,7 @@ pub fn Plan.entries_between(self, from: Int, to: Int) -> List<Entry<K>> {
 // The level at a time, counting all of that time's changes.
 pub fn Plan.level_at(self, time: Int) -> Int {
   claim never panics except ["deep recursion"]
-  claim terminates
+  claim cost.steps() <= 2 * @log_size()
   claim result == @level(time)
   claim @limits.floor <= result <= @limits.ceiling
 
@@ -142,7 +143,7 @@ pub fn Plan.level_at(self, time: Int) -> Int {
 // The most that a new entry could take out at a time, without a shortage then or later.
 pub fn Plan.largest_withdrawal(self, time: Int) -> Amount {
   claim never panics except ["deep recursion"]
-  claim terminates
+  claim cost.steps() <= 12 * @log_size()
   claim result >= 0, @fits(time, -result), not @fits(time, -result - 1)
 
   @ledger.by_time.extremes(time, Int.max_value()).low - @allowed_totals().low
@@ -151,7 +152,7 @@ pub fn Plan.largest_withdrawal(self, time: Int) -> Amount {
 // The most that a new entry could put in at a time, without an overflow then or later.
 pub fn Plan.largest_deposit(self, time: Int) -> Amount {
   claim never panics except ["deep recursion"]
-  claim terminates
+  claim cost.steps() <= 12 * @log_size()
   claim result >= 0, @fits(time, result), not @fits(time, result + 1)
 
   @allowed_totals().high - @ledger.by_time.extremes(time, Int.max_value()).high
@@ -161,7 +162,7 @@ pub fn Plan.largest_deposit(self, time: Int) -> Amount {
 // or none if it never would. A withdrawal is a negative change. It fits at every later time too.
 pub fn Plan.earliest_fit(self, change: Amount, from: Int) -> Int? {
   claim never panics except ["deep recursion"]
-  claim terminates
+  claim cost.steps() <= 12 * @log_size()
   claim if result is some(earliest) { earliest >= from }
   claim every time: Int {
     if time >= from {

@@ -7,6 +7,7 @@
 
 part proofs/tree
 
+import cost
 import ./span { Span }
 
 // A change in the level. It's wider than an Int so that it can take a level from any Int to any
@@ -73,6 +74,7 @@ fn Tree.total(self) -> i128 {
 pub fn Tree.total_at(self, time: Int) -> i128 {
   proved require @is_sound()
   claim result == @sum_at(time)
+  claim cost.steps() <= @height()
 
   :node(node) = self else return 0
   proof splits_at_entry(node)
@@ -88,8 +90,10 @@ pub fn Tree.extremes(self, from: Int, to: Int) -> Span {
   require from <= to
   proved require @is_sound()
   claim @has_extremes(from, to, result)
+  claim cost.steps() <= 3 * @edge_walk(from, to)
 
   :node(node) = self else return Span.only(0)
+  proof children_meet_at_entry(node)
   covers_inner = from <= node.first_time and (node.last_time <= to or node.last_time - 1 == to)
   if covers_inner { node.bounds(from, to) } else { node.extremes_of_children(from, to) }
 }
@@ -98,6 +102,7 @@ fn Node.extremes_of_children(self, from: Int, to: Int) -> Span {
   require from <= to
   proved require @has_sound_parts()
   claim @has_extremes(from, to, result)
+  claim cost.steps() <= 2 + 3 * @edge_walk_below(from, to)
 
   proof splits_at_entry(self)
   if to < @entry.time { return @left.extremes(from, to) }
@@ -117,10 +122,13 @@ pub fn Tree.first_outside(self, from: Int, to: Int, allowed: Span) -> Int? {
     @stays_in(allowed, from, to)
   }
 
+  claim cost.steps() <= 2 * @edge_walk(from, to) + if result is none { 0 } else { 2 * @height() }
+
   :node(node) = self else return if allowed.has(0) { none } else { from }
   if allowed.contains(node.bounds(from, to)) { return none }
 
   proof splits_at_entry(node)
+  proof children_meet_at_entry(node)
   time = node.entry.time
   if from < time and node.left.first_outside(from, min(to, time - 1), allowed) is some(found) {
     return found
@@ -142,10 +150,13 @@ pub fn Tree.last_outside(self, from: Int, to: Int, allowed: Span) -> Int? {
     @stays_in(allowed, from, to)
   }
 
+  claim cost.steps() <= 2 * @edge_walk(from, to) + if result is none { 0 } else { 2 * @height() }
+
   :node(node) = self else return if allowed.has(0) { none } else { to }
   if allowed.contains(node.bounds(from, to)) { return none }
 
   proof splits_at_entry(node)
+  proof children_meet_at_entry(node)
   time = node.entry.time
   allowed_later = allowed.shifted(-node.total_through_entry())
   if time <= to and node.right.last_outside(max(from, time), to, allowed_later) is some(found) {
@@ -455,6 +466,7 @@ spec fn Node.is_sound(self) -> Bool {
   @has_sound_parts()
     and @total == @left.total() + @entry.change + @right.total()
     and -@size() * max_change <= @total <= @size() * max_change
+    and @has_right_height()
     and 1 <= @height <= @size()
     and @first_time == (if @left is :node(child) { child.first_time } else { @entry.time })
     and @last_time == (if @right is :node(child) { child.last_time } else { @entry.time })
@@ -498,3 +510,28 @@ spec fn Node.is_balanced(self) -> Bool {
 }
 
 spec fn Node.has_right_height(self) -> Bool { @height == max(@left.height(), @right.height()) + 1 }
+
+// How many levels a question about a stretch of time may have to walk down. That's the height for
+// each end of the stretch that cuts into `inner`, so it's 0 if the stretch covers all of it.
+pub spec fn Tree.edge_walk(self, from: Int, to: Int) -> Int {
+  :node(node) = self else return 0
+  (if from > node.first_time { node.height } else { 0 })
+    + (if to < node.last_time - 1 { node.height } else { 0 })
+}
+
+// The same for the children, each with its own part of the stretch.
+spec fn Node.edge_walk_below(self, from: Int, to: Int) -> Int {
+  time = @entry.time
+  (if from < time { @left.edge_walk(from, min(to, time - 1)) } else { 0 })
+    + (if time <= to { @right.edge_walk(max(from, time), to) } else { 0 })
+}
+
+// No path is longer than twice the logarithm of the size.
+pub spec fn Tree.is_shallow(self) -> Bool { @height() <= 2 * bit_length(@size()) }
+
+// The number of binary digits in a number, which is about its logarithm.
+pub spec fn bit_length(number: Int) -> Int {
+  claim result >= 0
+
+  if number <= 0 { 0 } else { 1 + bit_length(number / 2) }
+}

@@ -1,4 +1,4 @@
-// Lemmas about a tree's running totals.
+// Lemmas about a tree's running totals, times and height.
 
 part of tree
 
@@ -74,4 +74,50 @@ proof fn is_flat_outside<K: Ordered + Copy + Owned>(node: Node<K>) {
   }
 
   times_are_ends(node)
+}
+
+proof fn ends_are_times<K: Ordered + Copy + Owned>(node: Node<K>) {
+  require node.is_sound()
+  claim any entry: Entry<K> { node.has(entry) and entry.time == node.first_time }
+  claim any entry: Entry<K> { node.has(entry) and entry.time == node.last_time }
+
+  prove node.has(node.entry)
+
+  if node.left is :node(child) { ends_are_times(child) }
+  if node.right is :node(child) { ends_are_times(child) }
+}
+
+proof fn children_meet_at_entry<K: Ordered + Copy + Owned>(node: Node<K>) {
+  require node.has_sound_parts()
+  claim if node.left is :node(child) { child.first_time <= child.last_time <= node.entry.time }
+  claim if node.right is :node(child) { node.entry.time <= child.first_time <= child.last_time }
+
+  if node.left is :node(child) {
+    ends_are_times(child)
+    times_are_ends(child)
+  }
+
+  if node.right is :node(child) {
+    ends_are_times(child)
+    times_are_ends(child)
+  }
+}
+
+pub proof fn bit_length_grows(small: Int, large: Int) {
+  require small <= large
+  claim bit_length(small) <= bit_length(large)
+
+  if small > 0 { bit_length_grows(small / 2, large / 2) }
+}
+
+// The smaller child has at most half the entries, and is at most two levels lower.
+pub proof fn balance_keeps_it_shallow<K: Ordered + Copy + Owned>(tree: Tree<K>) {
+  require tree.is_balanced()
+  claim tree.is_shallow()
+
+  if tree is :node(node) {
+    balance_keeps_it_shallow(node.left)
+    balance_keeps_it_shallow(node.right)
+    bit_length_grows(min(node.left.size(), node.right.size()), tree.size() / 2)
+  }
 }
