@@ -121,6 +121,7 @@ pub fn Plan.entries(self) -> List<Entry<K>> {
 pub fn Plan.entries_between(self, from: Int, to: Int) -> List<Entry<K>> {
   claim never panics except ["deep recursion"]
   claim terminates
+  claim tree.subtrees_listed() <= 1 + 4 * @log_size() + 2 * result.size
   claim every entry: Entry<K> {
     result.has(entry) == (@get(entry.key) == entry and from <= entry.time <= to)
   }

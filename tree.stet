@@ -190,6 +190,7 @@ pub fn Tree.between(self, from: Int, to: Int) -> List<Entry<K>> {
   }
 
   claim is_in_order(result)
+  claim subtrees_listed() <= 1 + 2 * @height() + 2 * result.size
   claim if is_all_time(from, to) {
     result.size == @size()
       and every time: Int { result.sum(entry => entry.change_by(time)) == @sum_at(time) }
@@ -213,6 +214,7 @@ fn Tree.collect(self, from: Int, to: Int, edit found: List<Entry<K>>) {
   }
 
   claim is_in_order(found)
+  claim subtrees_listed() <= @edge_walk(from, to - 1) + 2 * (found.size - (old found).size)
   claim if is_all_time(from, to) {
     found.size == (old found).size + @size() and every time: Int {
       found.sum(entry => entry.change_by(time))
@@ -221,6 +223,7 @@ fn Tree.collect(self, from: Int, to: Int, edit found: List<Entry<K>>) {
   }
 
   :node(node) = self else return
+  proof children_meet_at_entry(node)
   if from <= node.entry.time { node.left.collect(from, to, edit found) }
   if from <= node.entry.time <= to { found.push(node.entry) }
   if node.entry.time <= to { node.right.collect(from, to, edit found) }
@@ -535,3 +538,7 @@ pub spec fn bit_length(number: Int) -> Int {
 
   if number <= 0 { 0 } else { 1 + bit_length(number / 2) }
 }
+
+// How many subtrees a call has visited for a listing. That's counted in place of its steps, since
+// copying a key can take any number of those.
+pub spec fn subtrees_listed() -> Int { Tree.collect.calls.size }
