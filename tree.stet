@@ -62,7 +62,7 @@ fn Entry.precedes<K: Ordered>(self, other: Entry<K>) -> Bool {
   @time < other.time or (@time == other.time and @key < other.key)
 }
 
-fn Tree.height(self) -> Int {
+pub fn Tree.height(self) -> Int {
   if self is :node(node) { node.height } else { 0 }
 }
 
@@ -239,6 +239,7 @@ pub fn Tree.insert(edit self, take entry: Entry<K>) {
   claim if (old self).is_balanced() { @is_balanced() and 0 <= @height() - (old self).height() <= 1 }
 
   claim @is_sound(), @size() == (old self).size() + 1
+  claim nodes_mended() <= (old self).height()
   claim every other: Entry<K> { @has(other) == ((old self).has(other) or other == old entry) }
   claim every time: Int {
     @sum_at(time) == (old self).sum_at(time) + (old entry).change_by(time)
@@ -257,6 +258,7 @@ pub fn Tree.insert(edit self, take entry: Entry<K>) {
 pub fn Tree.remove(edit self, entry: Entry<K>) {
   proved require @is_sound(), @has(entry)
   claim @is_sound(), @size() == (old self).size() - 1
+  claim nodes_mended() <= (old self).height()
   claim every other: Entry<K> { @has(other) == ((old self).has(other) and other != entry) }
   claim every time: Int {
     @sum_at(time) == (old self).sum_at(time) - entry.change_by(time)
@@ -282,6 +284,7 @@ pub fn Tree.remove(edit self, entry: Entry<K>) {
 fn Tree.pop_first(edit self) -> Entry<K> {
   proved require @is_sound(), self is :node(_)
   claim @is_sound(), @size() == (old self).size() - 1
+  claim nodes_mended() <= (old self).height()
   claim every other: Entry<K> { (old self).has(other) == (@has(other) or other == result) }
   claim every other: Entry<K> {
     if @has(other) { result.precedes(other) }
@@ -309,6 +312,7 @@ fn Tree.pop_first(edit self) -> Entry<K> {
 fn Node.rebalance(edit self) {
   proved require @has_sound_parts()
   claim @is_sound(), @holds_same_as(old self)
+  claim cost.steps() <= 8
   spec taller = max((old @left).height(), (old @right).height())
   spec gap = taller - min((old @left).height(), (old @right).height())
   claim if (old @left).is_balanced() and (old @right).is_balanced() and gap <= 2 {
@@ -336,6 +340,7 @@ fn Node.rebalance(edit self) {
 fn Node.rotate_left(edit self) {
   proved require @has_sound_parts()
   claim @is_sound(), @holds_same_as(old self)
+  claim cost.steps() <= 4
   claim old @right is :node(raised)
     and @left is :node(lowered)
     and identical(@right, raised.right)
@@ -356,6 +361,7 @@ fn Node.rotate_left(edit self) {
 fn Node.rotate_right(edit self) {
   proved require @has_sound_parts()
   claim @is_sound(), @holds_same_as(old self)
+  claim cost.steps() <= 4
   claim old @left is :node(raised)
     and @right is :node(lowered)
     and identical(@left, raised.left)
@@ -376,8 +382,10 @@ fn Node.rotate_right(edit self) {
 fn Node.refresh(edit self) {
   proved require @has_sound_parts()
   claim @is_sound(), @has_right_height()
+  claim cost.steps() <= 2
   claim identical(@left, old @left), identical(@entry, old @entry), identical(@right, old @right)
 
+  proof children_meet_at_entry(self)
   @height = max(@left.height(), @right.height()) + 1
   @total = @total_through_entry() + @right.total()
   @first_time = if @left is :node(child) { child.first_time } else { @entry.time }
@@ -542,3 +550,6 @@ pub spec fn bit_length(number: Int) -> Int {
 // How many subtrees a call has visited for a listing. That's counted in place of its steps, since
 // copying a key can take any number of those.
 pub spec fn subtrees_listed() -> Int { Tree.collect.calls.size }
+
+// How many nodes a call has mended. An edit mends each node that it passes on its way down.
+pub spec fn nodes_mended() -> Int { Node.rebalance.calls.size }
