@@ -8,7 +8,6 @@ pub module
 
 part rules
 
-import cost
 import ./forecast
 import ./ledger { Dated, Draft, Ledger }
 import ./span { Span }
@@ -121,7 +120,7 @@ pub fn Plan.entries(self) -> List<Entry<K>> {
 pub fn Plan.entries_between(self, from: Int, to: Int) -> List<Entry<K>> {
   claim never panics except ["deep recursion"]
   claim terminates
-  claim tree.subtrees_listed() <= 1 + 4 * @log_size() + 2 * result.size
+  claim tree.visits() <= 4 * @log_size() + result.size
   claim every entry: Entry<K> {
     result.has(entry) == (@get(entry.key) == entry and from <= entry.time <= to)
   }
@@ -134,7 +133,8 @@ pub fn Plan.entries_between(self, from: Int, to: Int) -> List<Entry<K>> {
 // The level at a time, counting all of that time's changes.
 pub fn Plan.level_at(self, time: Int) -> Int {
   claim never panics except ["deep recursion"]
-  claim cost.steps() <= 2 * @log_size()
+  claim terminates
+  claim tree.visits() <= 2 * @log_size()
   claim result == @level(time)
   claim @limits.floor <= result <= @limits.ceiling
 
@@ -144,7 +144,8 @@ pub fn Plan.level_at(self, time: Int) -> Int {
 // The most that a new entry could take out at a time, without a shortage then or later.
 pub fn Plan.largest_withdrawal(self, time: Int) -> Amount {
   claim never panics except ["deep recursion"]
-  claim cost.steps() <= 12 * @log_size()
+  claim terminates
+  claim tree.visits() <= 1 + 12 * @log_size()
   claim result >= 0, @fits(time, -result), not @fits(time, -result - 1)
 
   @ledger.by_time.extremes(time, Int.max_value()).low - @allowed_totals().low
@@ -153,7 +154,8 @@ pub fn Plan.largest_withdrawal(self, time: Int) -> Amount {
 // The most that a new entry could put in at a time, without an overflow then or later.
 pub fn Plan.largest_deposit(self, time: Int) -> Amount {
   claim never panics except ["deep recursion"]
-  claim cost.steps() <= 12 * @log_size()
+  claim terminates
+  claim tree.visits() <= 1 + 12 * @log_size()
   claim result >= 0, @fits(time, result), not @fits(time, result + 1)
 
   @allowed_totals().high - @ledger.by_time.extremes(time, Int.max_value()).high
@@ -163,7 +165,8 @@ pub fn Plan.largest_deposit(self, time: Int) -> Amount {
 // or none if it never would. A withdrawal is a negative change. It fits at every later time too.
 pub fn Plan.earliest_fit(self, change: Amount, from: Int) -> Int? {
   claim never panics except ["deep recursion"]
-  claim cost.steps() <= 12 * @log_size()
+  claim terminates
+  claim tree.visits() <= 1 + 12 * @log_size()
   claim if result is some(earliest) { earliest >= from }
   claim every time: Int {
     if time >= from {

@@ -7,7 +7,7 @@ pub spec fn Limits.allows(self, level: Int) -> Bool { @floor <= level <= @ceilin
 // The opening level, plus the change of every entry at or before a time.
 pub spec fn Plan.level(self, time: Int) -> Int { @opening + @ledger.sum_at(time) }
 
-// About log2 of the number of entries. The limits on each call's steps are multiples of it.
+// About log2 of the number of entries. The limits on each call's visits are multiples of it.
 pub spec fn Plan.log_size(self) -> Int { tree.bit_length(@ledger.by_key.size) }
 
 // A new change at a time would leave the level within its limits, then and ever after.

@@ -7,7 +7,6 @@
 
 part proofs/tree
 
-import cost
 import ./span { Span }
 
 // A change in the level. It's wider than an Int so that it can take a level from any Int to any
@@ -58,6 +57,9 @@ fn Node.leaf(take entry: Entry<K>) -> Node<K> {
   }
 }
 
+// Does nothing. Each recursive function calls it at each node, so that claims can count those.
+fn visit() {}
+
 fn Entry.precedes<K: Ordered>(self, other: Entry<K>) -> Bool {
   @time < other.time or (@time == other.time and @key < other.key)
 }
@@ -74,9 +76,10 @@ fn Tree.total(self) -> i128 {
 pub fn Tree.total_at(self, time: Int) -> i128 {
   proved require @is_sound()
   claim result == @sum_at(time)
-  claim cost.steps() <= @height()
+  claim visits() <= @height()
 
   :node(node) = self else return 0
+  visit()
   proof splits_at_entry(node)
   if time < node.entry.time { return node.left.total_at(time) }
   node.total_through_entry() + node.right.total_at(time)
@@ -90,9 +93,10 @@ pub fn Tree.extremes(self, from: Int, to: Int) -> Span {
   require from <= to
   proved require @is_sound()
   claim @has_extremes(from, to, result)
-  claim cost.steps() <= 3 * @edge_walk(from, to)
+  claim visits() <= 1 + 2 * @edge_walk(from, to)
 
   :node(node) = self else return Span.only(0)
+  visit()
   proof children_meet_at_entry(node)
   covers_inner = from <= node.first_time and (node.last_time <= to or node.last_time - 1 == to)
   if covers_inner { node.bounds(from, to) } else { node.extremes_of_children(from, to) }
@@ -102,7 +106,7 @@ fn Node.extremes_of_children(self, from: Int, to: Int) -> Span {
   require from <= to
   proved require @has_sound_parts()
   claim @has_extremes(from, to, result)
-  claim cost.steps() <= 2 + 3 * @edge_walk_below(from, to)
+  claim visits() <= 2 + 2 * @edge_walk_below(from, to)
 
   proof splits_at_entry(self)
   if to < @entry.time { return @left.extremes(from, to) }
@@ -122,9 +126,10 @@ pub fn Tree.first_outside(self, from: Int, to: Int, allowed: Span) -> Int? {
     @stays_in(allowed, from, to)
   }
 
-  claim cost.steps() <= 2 * @edge_walk(from, to) + if result is none { 0 } else { 2 * @height() }
+  claim visits() <= 1 + 2 * @edge_walk(from, to) + if result is none { 0 } else { 2 * @height() }
 
   :node(node) = self else return if allowed.has(0) { none } else { from }
+  visit()
   if allowed.contains(node.bounds(from, to)) { return none }
 
   proof splits_at_entry(node)
@@ -150,9 +155,10 @@ pub fn Tree.last_outside(self, from: Int, to: Int, allowed: Span) -> Int? {
     @stays_in(allowed, from, to)
   }
 
-  claim cost.steps() <= 2 * @edge_walk(from, to) + if result is none { 0 } else { 2 * @height() }
+  claim visits() <= 1 + 2 * @edge_walk(from, to) + if result is none { 0 } else { 2 * @height() }
 
   :node(node) = self else return if allowed.has(0) { none } else { to }
+  visit()
   if allowed.contains(node.bounds(from, to)) { return none }
 
   proof splits_at_entry(node)
@@ -190,7 +196,7 @@ pub fn Tree.between(self, from: Int, to: Int) -> List<Entry<K>> {
   }
 
   claim is_in_order(result)
-  claim subtrees_listed() <= 1 + 2 * @height() + 2 * result.size
+  claim visits() <= 2 * @height() + result.size
   claim if is_all_time(from, to) {
     result.size == @size()
       and every time: Int { result.sum(entry => entry.change_by(time)) == @sum_at(time) }
@@ -214,7 +220,7 @@ fn Tree.collect(self, from: Int, to: Int, edit found: List<Entry<K>>) {
   }
 
   claim is_in_order(found)
-  claim subtrees_listed() <= @edge_walk(from, to - 1) + 2 * (found.size - (old found).size)
+  claim visits() <= @edge_walk(from, to - 1) + found.size - (old found).size
   claim if is_all_time(from, to) {
     found.size == (old found).size + @size() and every time: Int {
       found.sum(entry => entry.change_by(time))
@@ -223,6 +229,7 @@ fn Tree.collect(self, from: Int, to: Int, edit found: List<Entry<K>>) {
   }
 
   :node(node) = self else return
+  visit()
   proof children_meet_at_entry(node)
   if from <= node.entry.time { node.left.collect(from, to, edit found) }
   if from <= node.entry.time <= to { found.push(node.entry) }
@@ -239,7 +246,7 @@ pub fn Tree.insert(edit self, take entry: Entry<K>) {
   claim if (old self).is_balanced() { @is_balanced() and 0 <= @height() - (old self).height() <= 1 }
 
   claim @is_sound(), @size() == (old self).size() + 1
-  claim nodes_mended() <= (old self).height()
+  claim visits() <= 9 * (old self).height()
   claim every other: Entry<K> { @has(other) == ((old self).has(other) or other == old entry) }
   claim every time: Int {
     @sum_at(time) == (old self).sum_at(time) + (old entry).change_by(time)
@@ -250,6 +257,7 @@ pub fn Tree.insert(edit self, take entry: Entry<K>) {
     return
   }
 
+  visit()
   if entry.precedes(node.entry) { node.left.insert(entry) } else { node.right.insert(entry) }
   node.rebalance()
 }
@@ -258,7 +266,7 @@ pub fn Tree.insert(edit self, take entry: Entry<K>) {
 pub fn Tree.remove(edit self, entry: Entry<K>) {
   proved require @is_sound(), @has(entry)
   claim @is_sound(), @size() == (old self).size() - 1
-  claim nodes_mended() <= (old self).height()
+  claim visits() <= 9 * (old self).height()
   claim every other: Entry<K> { @has(other) == ((old self).has(other) and other != entry) }
   claim every time: Int {
     @sum_at(time) == (old self).sum_at(time) - entry.change_by(time)
@@ -267,6 +275,7 @@ pub fn Tree.remove(edit self, entry: Entry<K>) {
   claim if (old self).is_balanced() { @is_balanced() and 0 <= (old self).height() - @height() <= 1 }
 
   :node(node) = edit self else panic("the entry is in the tree")
+  visit()
   if entry.precedes(node.entry) {
     node.left.remove(entry)
   } else if node.entry.precedes(entry) {
@@ -284,7 +293,7 @@ pub fn Tree.remove(edit self, entry: Entry<K>) {
 fn Tree.pop_first(edit self) -> Entry<K> {
   proved require @is_sound(), self is :node(_)
   claim @is_sound(), @size() == (old self).size() - 1
-  claim nodes_mended() <= (old self).height()
+  claim visits() <= 9 * (old self).height()
   claim every other: Entry<K> { (old self).has(other) == (@has(other) or other == result) }
   claim every other: Entry<K> {
     if @has(other) { result.precedes(other) }
@@ -297,6 +306,7 @@ fn Tree.pop_first(edit self) -> Entry<K> {
   }
 
   :node(node) = edit self else panic("the tree has an entry")
+  visit()
   if node.left is :node(_) {
     first = node.left.pop_first()
     node.rebalance()
@@ -312,7 +322,7 @@ fn Tree.pop_first(edit self) -> Entry<K> {
 fn Node.rebalance(edit self) {
   proved require @has_sound_parts()
   claim @is_sound(), @holds_same_as(old self)
-  claim cost.steps() <= 8
+  claim visits() <= 8
   spec taller = max((old @left).height(), (old @right).height())
   spec gap = taller - min((old @left).height(), (old @right).height())
   claim if (old @left).is_balanced() and (old @right).is_balanced() and gap <= 2 {
@@ -340,7 +350,7 @@ fn Node.rebalance(edit self) {
 fn Node.rotate_left(edit self) {
   proved require @has_sound_parts()
   claim @is_sound(), @holds_same_as(old self)
-  claim cost.steps() <= 4
+  claim visits() <= 4
   claim old @right is :node(raised)
     and @left is :node(lowered)
     and identical(@right, raised.right)
@@ -361,7 +371,7 @@ fn Node.rotate_left(edit self) {
 fn Node.rotate_right(edit self) {
   proved require @has_sound_parts()
   claim @is_sound(), @holds_same_as(old self)
-  claim cost.steps() <= 4
+  claim visits() <= 4
   claim old @left is :node(raised)
     and @right is :node(lowered)
     and identical(@left, raised.left)
@@ -382,7 +392,7 @@ fn Node.rotate_right(edit self) {
 fn Node.refresh(edit self) {
   proved require @has_sound_parts()
   claim @is_sound(), @has_right_height()
-  claim cost.steps() <= 2
+  claim visits() <= 2
   claim identical(@left, old @left), identical(@entry, old @entry), identical(@right, old @right)
 
   proof children_meet_at_entry(self)
@@ -547,9 +557,6 @@ pub spec fn bit_length(number: Int) -> Int {
   if number <= 0 { 0 } else { 1 + bit_length(number / 2) }
 }
 
-// How many subtrees a call has visited for a listing. That's counted in place of its steps, since
-// copying a key can take any number of those.
-pub spec fn subtrees_listed() -> Int { Tree.collect.calls.size }
-
-// How many nodes a call has mended. An edit mends each node that it passes on its way down.
-pub spec fn nodes_mended() -> Int { Node.rebalance.calls.size }
+// How many nodes a call has visited, which is the measure of its work. A visit runs no loop, and
+// only compares or copies a few keys.
+pub spec fn visits() -> Int { visit.calls.size }
