@@ -16,7 +16,7 @@ pub fn first_breach<K: Ordered + Copy + Owned>(
   proved require tree.is_sound(), tree.stays_in(allowed, Int.min_value(), Int.max_value())
   proved require allowed.is_within(max_change)
   claim never panics except ["deep recursion"]
-  claim visits() <= ((old shifts).size + 1) * (1 + 4 * tree.height())
+  claim visits() <= (old shifts).size * (1 + 7 * tree.height())
   claim if result is some((time, total)) {
     total == tree.sum_at(time) + moved_by(old shifts, time)
       and not allowed.has(total)
@@ -35,7 +35,7 @@ pub fn first_breach<K: Ordered + Copy + Owned>(
     // The offset is the sum of the shifts so far, and no breach comes before the next one.
     invariant offset == shifts[..index].sum(done => done.amount)
     invariant -index * max_change <= offset <= index * max_change
-    invariant visits() <= index * (1 + 4 * tree.height())
+    invariant visits() <= index * (1 + 7 * tree.height())
     invariant holds_until(
       tree,
       allowed,

@@ -1,7 +1,7 @@
 // A plan's entries, kept both by key and by time. It knows nothing of limits.
 
 import ./forecast { Shift, moved_by }
-import ./tree { Amount, Entry, Tree, balance_keeps_it_shallow }
+import ./tree { Amount, Entry, Tree, bit_length, visits }
 
 // An entry without its key.
 pub data Dated { time: Int, change: Amount }
@@ -32,6 +32,7 @@ pub fn Ledger.get_after(self, draft: Draft<K>, key: K) -> Dated? {
 // How committing the draft would move the running totals.
 pub fn Ledger.shifts(self, draft: Draft<K>) -> List<Shift> {
   claim every time: Int { moved_by(result, time) == @moved_by_draft(draft, time) }
+  claim result.size <= 2 * draft.size
 
   var shifts = List<Shift>()
   for key, drafted in draft {
@@ -41,6 +42,8 @@ pub fn Ledger.shifts(self, draft: Draft<K>) -> List<Shift> {
           + _rest.entry_list().sum(entry => @moved_by_entry(entry.key, entry.value, time))
         == @moved_by_draft(draft, time)
     }
+
+    invariant shifts.size <= 2 * (draft.size - _rest.size())
 
     if @by_key.get(key) is some(before) {
       shifts.push(Shift { time: before.time, amount: -before.change })
@@ -60,7 +63,16 @@ pub fn Ledger.commit(edit self, draft: Draft<K>) {
     @sum_at(time) == (old self).sum_at(time) + (old self).moved_by_draft(draft, time)
   }
 
-  for key, drafted in draft { @set(key, drafted) }
+  spec most = (old @by_key).size + draft.size
+  claim visits() <= 36 * draft.size * bit_length(most)
+
+  for key, drafted in draft {
+    invariant @by_key.size <= most - _rest.size()
+    invariant visits() <= 36 * (draft.size - _rest.size()) * bit_length(most)
+
+    proof tree.bit_length_grows(@by_key.size, most)
+    @set(key, drafted)
+  }
 }
 
 // Gives a key a new entry, or none, in place of any that it had.
@@ -73,13 +85,15 @@ fn Ledger.set(edit self, key: K, dated: Dated?) {
     @sum_at(time) == (old self).sum_at(time) + (old self).moved_by_entry(key, dated, time)
   }
 
+  claim visits() <= 36 * bit_length((old @by_key).size), @by_key.size <= (old @by_key).size + 1
+
   if @by_key.swap_remove(key) is some(before) { @by_time.remove(before.with_key(key)) }
   if dated is some(after) {
     @by_key[key] = after
     @by_time.insert(after.with_key(key))
   }
 
-  proof balance_keeps_it_shallow(@by_time)
+  proof tree.balance_keeps_it_shallow(@by_time)
 }
 
 pub fn Dated.with_key<K: Owned>(self, take key: K) -> Entry<K> {

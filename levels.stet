@@ -6,7 +6,7 @@
 
 pub module
 
-part rules
+part rules, proofs/levels
 
 import ./forecast
 import ./ledger { Dated, Draft, Ledger }
@@ -183,6 +183,7 @@ pub fn Plan.earliest_fit(self, change: Amount, from: Int) -> Int? {
 pub fn Plan.add(edit self, key: K, time: Int, change: Amount) fails Refusal<K> {
   claim never panics except ["deep recursion"]
   claim terminates
+  claim tree.visits() <= (old self).max_visits(1)
   claim succeeds == ((old self).get(key) is none and (old self).fits(time, change))
   claim if fails refusal { (old self).explains([:add(key, time, change)], refusal) }
   claim if succeeds {
@@ -196,6 +197,7 @@ pub fn Plan.add(edit self, key: K, time: Int, change: Amount) fails Refusal<K> {
 pub fn Plan.remove(edit self, key: K) fails Refusal<K> {
   claim never panics except ["deep recursion"]
   claim terminates
+  claim tree.visits() <= (old self).max_visits(1)
   claim succeeds == (old self).accepts([:remove(key)])
   claim if fails refusal { (old self).explains([:remove(key)], refusal) }
   claim if succeeds { @get(key) is none and @keeps_others(old self, key) }
@@ -207,6 +209,7 @@ pub fn Plan.remove(edit self, key: K) fails Refusal<K> {
 pub fn Plan.reschedule(edit self, key: K, time: Int) fails Refusal<K> {
   claim never panics except ["deep recursion"]
   claim terminates
+  claim tree.visits() <= (old self).max_visits(1)
   claim succeeds == (old self).accepts([:reschedule(key, time)])
   claim if fails refusal { (old self).explains([:reschedule(key, time)], refusal) }
   claim if succeeds {
@@ -223,6 +226,7 @@ pub fn Plan.reschedule(edit self, key: K, time: Int) fails Refusal<K> {
 pub fn Plan.apply(edit self, edits: [Edit<K>]) fails Refusal<K> {
   claim never panics except ["deep recursion"]
   claim terminates
+  claim tree.visits() <= (old self).max_visits(edits.size)
   claim succeeds == (old self).accepts(edits)
   claim if fails refusal { (old self).explains(edits, refusal) }
   claim if succeeds {
@@ -234,6 +238,7 @@ pub fn Plan.apply(edit self, edits: [Edit<K>]) fails Refusal<K> {
   }
 
   draft = @draft(edits)
+  proof fits_max_visits(@ledger.by_key.size, draft.size, edits.size)
   @check_limits(draft)
   @ledger.commit(draft)
 }
@@ -242,20 +247,24 @@ pub fn Plan.apply(edit self, edits: [Edit<K>]) fails Refusal<K> {
 pub fn Plan.check(self, edits: [Edit<K>]) fails Refusal<K> {
   claim never panics except ["deep recursion"]
   claim terminates
+  claim tree.visits() <= @max_visits(edits.size)
   claim succeeds == @accepts(edits)
   claim if fails refusal { @explains(edits, refusal) }
 
-  @check_limits(@draft(edits))
+  draft = @draft(edits)
+  proof fits_max_visits(@ledger.by_key.size, draft.size, edits.size)
+  @check_limits(draft)
 }
 
 fn Plan.draft(self, edits: [Edit<K>]) -> Draft<K> fails Refusal<K> {
   claim succeeds == @keys_are_right(edits)
   claim if fails refusal { @explains(edits, refusal) }
-  claim if succeeds { @is_draft_of(edits, result) }
+  claim if succeeds { @is_draft_of(edits, result) and result.size <= edits.size }
 
   var draft = Draft<K>()
   for index, step in edits {
     invariant @keys_are_right(edits[..index]), @is_draft_of(edits[..index], draft)
+    invariant draft.size <= index
 
     match step {
       :add(key, time, change) => {
@@ -277,6 +286,7 @@ fn Plan.draft(self, edits: [Edit<K>]) -> Draft<K> fails Refusal<K> {
 }
 
 fn Plan.check_limits(self, draft: Draft<K>) fails Refusal<K> {
+  claim tree.visits() <= draft.size * (2 + 28 * @log_size())
   claim succeeds == every time: Int {
     @limits.allows(@level(time) + @ledger.moved_by_draft(draft, time))
   }

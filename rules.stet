@@ -10,6 +10,12 @@ pub spec fn Plan.level(self, time: Int) -> Int { @opening + @ledger.sum_at(time)
 // About log2 of the number of entries. The limits on each call's visits are multiples of it.
 pub spec fn Plan.log_size(self) -> Int { tree.bit_length(@ledger.by_key.size) }
 
+// The most nodes that a batch may visit: for each edit, a multiple of log2 of the most entries that
+// the plan could hold along the way.
+pub spec fn Plan.max_visits(self, edit_count: Int) -> Int {
+  70 * edit_count * tree.bit_length(@ledger.by_key.size + edit_count)
+}
+
 // A new change at a time would leave the level within its limits, then and ever after.
 pub spec fn Plan.fits(self, time: Int, change: Int) -> Bool {
   every later: Int {

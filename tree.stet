@@ -559,4 +559,7 @@ pub spec fn bit_length(number: Int) -> Int {
 
 // How many nodes a call has visited, which is the measure of its work. A visit runs no loop, and
 // only compares or copies a few keys.
+//
+// `stet prove -v` calls the claims of a Plan method "weak" once one of them uses this. But the
+// stubs that it names, such as a `level_at` that returns 0, do fail the method's other claims.
 pub spec fn visits() -> Int { visit.calls.size }

@@ -1,0 +1,13 @@
+// A lemma about the work that an edit does.
+
+part of levels
+
+// Checking a draft and committing it stay within `max_visits` together.
+proof fn fits_max_visits(size: Int, drafted: Int, edit_count: Int) {
+  require size >= 0, 0 <= drafted <= edit_count
+  claim drafted * (2 + 28 * tree.bit_length(size)) + 36 * drafted * tree.bit_length(size + drafted)
+    <= 70 * edit_count * tree.bit_length(size + edit_count)
+
+  tree.bit_length_grows(size, size + edit_count)
+  tree.bit_length_grows(size + drafted, size + edit_count)
+}
