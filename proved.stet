@@ -79,6 +79,12 @@ pub fn a_move_can_be_undone(edit plan: Plan<Text>, key: Text, time: Int) -> Bool
 
   before = plan.get(key) else return true
   plan.reschedule(key, time) catch _ { return true }
+
+  // Moving it back restores each level.
+  prove every at: Int {
+    plan.level_after([:reschedule(key, before.time)], at) == (old plan).level(at)
+  }
+
   plan.check([:reschedule(key, before.time)])
   plan.reschedule(key, before.time)
   plan.get(key) == before and plan.entries().has(before)
