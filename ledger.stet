@@ -67,6 +67,7 @@ pub fn Ledger.commit(edit self, draft: Draft<K>) {
   claim visits() <= 36 * draft.size * bit_length(most)
 
   for key, drafted in draft {
+    // Each key adds one entry at most, so the tree never outgrows `most`.
     invariant @by_key.size <= most - _rest.size()
     invariant visits() <= 36 * (draft.size - _rest.size()) * bit_length(most)
 

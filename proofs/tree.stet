@@ -81,8 +81,6 @@ proof fn ends_are_times<K: Ordered + Copy + Owned>(node: Node<K>) {
   claim any entry: Entry<K> { node.has(entry) and entry.time == node.first_time }
   claim any entry: Entry<K> { node.has(entry) and entry.time == node.last_time }
 
-  prove node.has(node.entry)
-
   if node.left is :node(child) { ends_are_times(child) }
   if node.right is :node(child) { ends_are_times(child) }
 }
@@ -97,10 +95,7 @@ proof fn children_meet_at_entry<K: Ordered + Copy + Owned>(node: Node<K>) {
     times_are_ends(child)
   }
 
-  if node.right is :node(child) {
-    ends_are_times(child)
-    times_are_ends(child)
-  }
+  if node.right is :node(child) { ends_are_times(child) }
 }
 
 pub proof fn bit_length_grows(small: Int, large: Int) {
