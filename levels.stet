@@ -71,6 +71,7 @@ Refusal<K: Shown> is Shown {
 // A plan with no entries, whose level is the opening level at every time.
 pub fn Plan.new(limits: Limits, opening: Int = 0) -> Plan<K> fails BadOpening {
   claim never panics
+  claim terminates
   claim succeeds == limits.allows(opening)
   claim if succeeds {
     result.limits == limits and result.opening == opening and result.size() == 0
@@ -87,6 +88,7 @@ pub fn Plan.new(limits: Limits, opening: Int = 0) -> Plan<K> fails BadOpening {
 // The number of entries.
 pub fn Plan.size(self) -> Size {
   claim never panics
+  claim terminates
   claim result == @entries().size
 
   @ledger.by_key.size
@@ -94,6 +96,7 @@ pub fn Plan.size(self) -> Size {
 
 pub fn Plan.get(self, key: K) -> Entry<K>? {
   claim never panics
+  claim terminates
   claim (result is not none) == @ledger.by_key.has(key)
   claim if result is some(entry) {
     entry.key == key and @ledger.by_key[key] == Dated { time: entry.time, change: entry.change }

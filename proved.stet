@@ -54,6 +54,14 @@ pub fn no_batch_breaks_a_limit(
   plan.level_at(time)
 }
 
+// A new plan has nothing in it, and stays at its opening level.
+pub fn a_new_plan_is_empty(limits: Limits, opening: Int, time: Int) -> Bool {
+  claim if succeeds { result }
+
+  plan = Plan<Text>.new(limits, opening)
+  plan.size() == 0 and plan.entries().is_empty() and plan.level_at(time) == opening
+}
+
 // An entry counts once, from its own time on, and never earlier.
 pub fn an_addition_counts_once(edit plan: Plan<Text>, entry: Entry<Text>, time: Int) -> Bool {
   claim if succeeds { result }
