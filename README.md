@@ -53,8 +53,19 @@ These hold for every plan, time and amount. The package is generic, and the proo
 - The largest withdrawal or deposit is accepted, and one unit more is refused.
 - A change is accepted at its earliest fit and at every later time, and at none from `from` until then. If there's no earliest fit, it isn't accepted at any time from `from` on.
 - A listing has exactly the entries in its range, once each and in order.
-- The tree stays balanced.
+- `size()` is the number of entries that `entries()` lists.
+- Saving and loading a plan, as described above, always succeeds and gives the same entries and levels.
+- No call of a plan panics or runs forever, whatever the times, amounts and limits. So no total overflows.
+- The tree stays balanced, and its height is at most about 2 log2(n).
+- `level_at`, `largest_withdrawal`, `largest_deposit` and `earliest_fit` visit O(log n) of the tree's nodes, and `entries_between` visits O(log n) besides those that it lists. A batch of m edits, or a check of one, visits O(m log(n + m)). That holds however close the level is to its limits.
 
-The proofs cover calls that return or fail. That no call panics or runs forever is only tested: overflow and the tree's own assumptions are checked at run time, and only a bug here could fail those checks. An i128 that's too large to be an `Amount` panics where you pass it.
+## Where the proofs stop
+- They don't cover running out of memory or stack, though the recursion only goes as deep as the tree.
+- An i128 that's too large to be an `Amount` panics where you pass it. That's checked at run time.
+- They count visits to nodes, and not time. The rest of a call's work is only timed by tests: looking up keys in a hash map, comparing and copying them, and sorting a batch.
+- The wording of messages is only tested.
 
-`size()`, the wording of messages and the speed are only tested too. tests/model.tests compares plans with a plain list of entries, and test/scale.stet times a large one.
+## What's tested
+- tests/model.tests compares plans with a plain list of entries, before and after saving and loading them. It uses small numbers, numbers at the ends of their ranges, and generated ones.
+- test/growth.stet fails if a call is far slower on a large plan than on a small one. Its plans touch their limits, and its listings are short.
+- test/scale.stet runs plans of 200,000 entries, and prints how long the calls take.
