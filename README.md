@@ -67,5 +67,5 @@ These hold for every plan, time and amount. The package is generic, and the proo
 
 ## What's tested
 - tests/model.tests compares plans with a plain list of entries, before and after saving and loading them. It uses small numbers, numbers at the ends of their ranges, and generated ones.
-- test/growth.stet fails if a call is far slower on a large plan than on a small one. Its plans touch their limits, and its listings are short.
+- test/growth.stet fails if a call is far slower on a large plan than on a small one. Its plans touch their limits, and its listings are short. It also compares large batches with small ones, with their times in several orders.
 - test/scale.stet runs plans of 200,000 entries, and prints how long the calls take.

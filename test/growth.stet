@@ -1,7 +1,9 @@
 // Times each call on a small plan and on one that's 256 times as large, and fails if it has slowed
 // down by far more than O(log n) allows. These plans touch their limits, as most real ones do.
+// Then it does the same for each edit of a small batch and of a large one.
 
 import levels { Edit, Limits, Plan }
+import random
 
 const small_size = 256
 const large_size = 65_536
@@ -86,20 +88,66 @@ fn Call.quickest(self, edit plan: Plan<Int>) -> Duration {
   quickest
 }
 
-fn main() -> u8 {
+// The order of a batch's times. Each way to sort them is slow for a different one.
+type Order = rising | falling | shuffled | tied
+
+fn Order.times(self, size: Int) -> List<Int> {
+  var times = List.filled_by(size, index => if self is :tied { 0 } else { Int(index) })
+  var rng = random.new(1)
+  if self is :falling { times.reverse() }
+  if self is :shuffled { rng.shuffle(edit times) }
+  times
+}
+
+// The quickest times for checking a batch of additions, and for making it and then moving and
+// removing every entry. A small batch is repeated, so that every size makes as many edits.
+fn Order.quickest(self, size: Int) -> (Duration, Duration) {
+  times = @times(size)
+  additions = List.filled_by(size, key => Edit<Int>.add(key, times[key], 1))
+  moves = List.filled_by(size, key => Edit<Int>.reschedule(key, -times[key]))
+  removals = List.filled_by(size, key => Edit<Int>.remove(key))
+
+  var plan = Plan<Int>.new(Limits { floor: 0, ceiling: size })
+  var checking = 24h, applying = 24h
+  for _ in 0..3 {
+    start = Clock.monotonic()
+    for _ in 0..large_size / size { plan.check(additions) }
+    checked = Clock.monotonic()
+    for _ in 0..large_size / size {
+      plan.apply(additions)
+      plan.apply(moves)
+      plan.apply(removals)
+    }
+
+    checking = min(checking, checked - start)
+    applying = min(applying, Clock.monotonic() - checked)
+  }
+
+  (checking, applying)
+}
+
+data TooSlow { what: Text }
+
+TooSlow is Shown {
+  fn text(self) -> Text { "{@what} is over {max_slowdown} times as slow when large" }
+}
+
+fn compare(what: Str, small: Duration, large: Duration) {
+  Console.print("{what}: {small}, and then {large}")
+  if large > small * max_slowdown { fail TooSlow { what } }
+}
+
+fn main() {
   for shape in Shape.all {
     var small = shape.plan(small_size), large = shape.plan(large_size)
     for call in Call.all {
-      (before, after) = (call.quickest(edit small), call.quickest(edit large))
-      Console.print("{shape.name}, {call.name}: {before}, and then {after}")
-      if after > before * max_slowdown {
-        Log.line(
-          "on a {shape.name} plan, {call.name} is over {max_slowdown} times as slow when large"
-        )
-        return 1
-      }
+      compare("{shape.name}, {call.name}", call.quickest(edit small), call.quickest(edit large))
     }
   }
 
-  0
+  for order in Order.all {
+    (small, large) = (order.quickest(small_size), order.quickest(large_size))
+    compare("{order.name} batch, check", small.0, large.0)
+    compare("{order.name} batch, apply", small.1, large.1)
+  }
 }
