@@ -73,6 +73,7 @@ pub fn Plan.new(limits: Limits, opening: Int = 0) -> Plan<K> fails BadOpening {
   claim never panics
   claim terminates
   claim succeeds == limits.allows(opening)
+  claim if fails bad { bad == BadOpening { limits, opening } }
   claim if succeeds {
     result.limits == limits and result.opening == opening and result.size() == 0
   }
