@@ -25,7 +25,7 @@ fn main() {
 demo/main.stet is a longer example, which `stet run demo/main.stet` runs.
 
 ## Calls
-A time is an Int in any unit, such as a day's number or a Moment's `ms()`. The level at a time is the opening level plus every change at or before it, so changes at the same time count together. A key is any type that can be ordered and be a Map's key. A change is an `Amount`, an i128 from -2^64 to 2^64, so that it can span any two limits. You can pass an Int for one, and `Int(amount)` converts back.
+A time is an Int in any unit, such as a day's number or a Moment's `ms()`. The level at a time is the opening level plus every change at or before it, so changes at the same time count together. A key is any type that can be ordered and be a Map's key. A change is an `Amount`, an i128 from -2^64 to 2^64, so that it can span any two limits. You can pass an Int for one. To convert back, use `Int.of(amount)`, which is none if it doesn't fit, where `Int(amount)` would panic. A largest withdrawal or deposit may not fit if the limits are more than `Int.max_value()` apart, as with a floor below 0 and that as the ceiling.
 
 | Call | What it does |
 |-|-|

@@ -138,6 +138,16 @@ test "the widest limits and the most distant times work like any others" {
   expect plan.level_at(most - 1) == most and plan.level_at(most) == least
 }
 
+test "with no ceiling to speak of, the largest deposit may not fit in an Int" {
+  var plan = Plan<Text>.new(Limits { floor: -500, ceiling: Int.max_value() })
+  expect Int.of(plan.largest_deposit(1)) == Int.max_value()
+  plan.add("rent", 1, -100)
+  deposit = plan.largest_deposit(1)
+  expect Int.of(deposit) is none
+  plan.add("windfall", 1, deposit)
+  expect plan.level_at(1) == Int.max_value()
+}
+
 test "failures say what went wrong" {
   breach = Breach { time: 7, level: -2 }
   expect "{Refusal<Int>.below_floor(breach)}" == "the level would be -2 at time 7, below the floor"
