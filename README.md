@@ -60,9 +60,10 @@ These hold for every plan, time and amount. The package is generic, and the proo
 - `level_at`, `largest_withdrawal`, `largest_deposit` and `earliest_fit` visit O(log n) of the tree's nodes, and `entries_between` visits O(log n) besides those that it lists. A batch of m edits, or a check of one, visits O(m log(n + m)). That holds however close the level is to its limits.
 
 ## Where the proofs stop
-- They don't cover running out of memory or stack, though the recursion only goes as deep as the tree.
+- They don't cover running out of memory or stack, though the recursion only goes as deep as the tree. So a program that says `must not panic` can't be released with this package. One that says `must only panic explicitly` can.
 - An i128 that's too large to be an `Amount` panics where you pass it. That's checked at run time.
-- They count visits to nodes, and not time. The rest of a call's work is only timed by tests: looking up keys in a hash map, comparing and copying them, and sorting a batch.
+- They count visits to nodes, and not time. The rest of a call's work is only timed by tests, with Int keys: looking up keys in a hash map, comparing and copying them, and sorting a batch and adding it up.
+- Your release proves some of them again for your type of key. That has worked for every type that we've tried, except `()`.
 - The wording of messages is only tested.
 
 ## What's tested
