@@ -46,8 +46,9 @@ BadOpening is Shown {
   }
 }
 
-// The first time at which an edit would break a limit, and the level that it would leave there.
-pub data Breach { time: Int, level: i128 }
+// The first time at which an edit would break a limit, the level that it would leave there, and the
+// value that the broken limit would have then.
+pub data Breach { time: Int, level: i128, limit: Int }
 
 pub type Refusal<K> =
   | below_floor(Breach)
@@ -307,9 +308,12 @@ fn Plan.check_limits(self, draft: Draft<K>) fails Refusal<K> {
 
   shifts = @ledger.shifts(draft)
   (time, total) = forecast.first_breach(@ledger.by_time, @allowed_totals(), shifts) else return
-  breach = Breach { time, level: @opening + total }
-  if breach.level < @limits.floor { fail :below_floor(breach) }
-  fail :above_ceiling(breach)
+  level = @opening + total
+  if level < @limits.floor {
+    fail :below_floor(Breach { time, level, limit: @limits.floor })
+  }
+
+  fail :above_ceiling(Breach { time, level, limit: @limits.ceiling })
 }
 
 // The tree's totals leave out the opening level, so the limits on them do too.

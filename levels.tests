@@ -34,9 +34,9 @@ test "entries are found by key, and listed by time and then by key" {
 
 test "an addition is refused for the first breach that it causes, however much later" {
   var plan = tank()
-  expect plan.add("x", 2, -11) fails :below_floor(Breach { time: 10, level: -1 })
-  expect plan.add("x", 2, 11) fails :above_ceiling(Breach { time: 20, level: 101 })
-  expect plan.add("x", 2, -70) fails :below_floor(Breach { time: 2, level: -20 })
+  expect plan.add("x", 2, -11) fails :below_floor(Breach { time: 10, level: -1, limit: 0 })
+  expect plan.add("x", 2, 11) fails :above_ceiling(Breach { time: 20, level: 101, limit: 100 })
+  expect plan.add("x", 2, -70) fails :below_floor(Breach { time: 2, level: -20, limit: 0 })
   expect plan.add("order", 2, 0) fails :duplicate_key("order")
   expect plan.entries() == tank().entries()
 }
@@ -49,8 +49,8 @@ test "changes at the same time count together" {
 
 test "a removal is refused if later entries depend on it" {
   var plan = tank()
-  expect plan.remove("delivery") fails :below_floor(Breach { time: 30, level: -20 })
-  expect plan.remove("order") fails :above_ceiling(Breach { time: 20, level: 130 })
+  expect plan.remove("delivery") fails :below_floor(Breach { time: 30, level: -20, limit: 0 })
+  expect plan.remove("order") fails :above_ceiling(Breach { time: 20, level: 130, limit: 100 })
   expect plan.remove("refund") fails :unknown_key("refund")
   plan.remove("export")
   expect plan.get("export") is none and plan.level_at(30) == 90
@@ -58,8 +58,18 @@ test "a removal is refused if later entries depend on it" {
 
 test "a rescheduling is judged as one move, and not as a removal and an addition" {
   var plan = tank()
-  expect plan.reschedule("delivery", 31) fails :below_floor(Breach { time: 30, level: -20 })
-  expect plan.reschedule("delivery", 9) fails :above_ceiling(Breach { time: 9, level: 130 })
+  expect plan.reschedule("delivery", 31) fails :below_floor(Breach {
+    time: 30,
+    level: -20,
+    limit: 0,
+  })
+
+  expect plan.reschedule("delivery", 9) fails :above_ceiling(Breach {
+    time: 9,
+    level: 130,
+    limit: 100,
+  })
+
   expect plan.reschedule("refund", 9) fails :unknown_key("refund")
   plan.reschedule("delivery", 30)
   expect plan.level_at(29) == 10 and plan.level_at(30) == 60
@@ -82,8 +92,8 @@ test "each edit in a batch sees the keys that those before it leave" {
 test "a refused batch, an empty batch and a check all change nothing" {
   var plan = tank()
   batch: List<Edit<Text>> = [:remove("export"), :add("x", 40, 11)]
-  expect plan.apply(batch) fails :above_ceiling(Breach { time: 40, level: 101 })
-  expect plan.check(batch) fails :above_ceiling(Breach { time: 40, level: 101 })
+  expect plan.apply(batch) fails :above_ceiling(Breach { time: 40, level: 101, limit: 100 })
+  expect plan.check(batch) fails :above_ceiling(Breach { time: 40, level: 101, limit: 100 })
   plan.check(batch[..1])
   plan.apply([])
   expect plan.entries() == tank().entries()
@@ -95,7 +105,7 @@ test "a saved plan loads in one batch, though its entries wouldn't be accepted o
   saved = plan.entries().map(entry => Edit<Text>.add(entry.key, entry.time, entry.change))
 
   var loaded = Plan<Text>.new(plan.limits, plan.opening)
-  expect loaded.check(saved[..3]) fails :above_ceiling(Breach { time: 25, level: 590 })
+  expect loaded.check(saved[..3]) fails :above_ceiling(Breach { time: 25, level: 590, limit: 100 })
   loaded.apply(saved)
   expect loaded.entries() == plan.entries() and loaded.level_at(25) == 90
 }
@@ -132,6 +142,7 @@ test "the widest limits and the most distant times work like any others" {
   expect plan.add(2, most, -widest - 1) fails :below_floor(Breach {
     time: most,
     level: i128(least) - 1,
+    limit: least,
   })
 
   plan.add(2, most, -widest)
@@ -149,7 +160,7 @@ test "with no ceiling to speak of, the largest deposit may not fit in an Int" {
 }
 
 test "failures say what went wrong" {
-  breach = Breach { time: 7, level: -2 }
+  breach = Breach { time: 7, level: -2, limit: 0 }
   expect "{Refusal<Int>.below_floor(breach)}" == "the level would be -2 at time 7, below the floor"
   expect "{Refusal<Int>.above_ceiling(breach)}"
     == "the level would be -2 at time 7, above the ceiling"

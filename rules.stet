@@ -79,8 +79,12 @@ pub spec fn Plan.explains(self, edits: [Edit<K>], refusal: Refusal<K>) -> Bool {
         and (step is :add(_, _, _)) == (refusal is :duplicate_key(_))
         and (@entry_after(edits[..index], key) is none) == (refusal is :unknown_key(_))
     }
-    :below_floor(breach) => breach.level < @limits.floor and @is_first_breach(edits, breach)
-    :above_ceiling(breach) => breach.level > @limits.ceiling and @is_first_breach(edits, breach)
+    :below_floor(breach) => breach.level < breach.limit
+      and breach.limit == @limits.floor
+      and @is_first_breach(edits, breach)
+    :above_ceiling(breach) => breach.level > breach.limit
+      and breach.limit == @limits.ceiling
+      and @is_first_breach(edits, breach)
   }
 }
 
@@ -93,8 +97,9 @@ spec fn Plan.is_first_breach(self, edits: [Edit<K>], breach: Breach) -> Bool {
 // The refusal's breach, if its level is past the limit that it names.
 spec fn Plan.breach_of(self, refusal: Refusal<K>) -> Breach? {
   match refusal {
-    :below_floor(breach) if breach.level < @limits.floor => breach
-    :above_ceiling(breach) if breach.level > @limits.ceiling => breach
+    :below_floor(breach) if breach.level < breach.limit and breach.limit == @limits.floor => breach
+    :above_ceiling(breach) if breach.level > breach.limit and breach.limit == @limits.ceiling =>
+      breach
     else => none
   }
 }

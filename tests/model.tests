@@ -77,8 +77,13 @@ fn Model.apply(edit self, edits: [Edit<Int>]) -> Refusal<Int>? {
 
   for time in @times {
     level = next.level_at(time)
-    if level < @limits.floor { return :below_floor(Breach { time, level }) }
-    if level > @limits.ceiling { return :above_ceiling(Breach { time, level }) }
+    if level < @limits.floor {
+      return :below_floor(Breach { time, level, limit: @limits.floor })
+    }
+
+    if level > @limits.ceiling {
+      return :above_ceiling(Breach { time, level, limit: @limits.ceiling })
+    }
   }
 
   self = next
