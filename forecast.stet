@@ -18,8 +18,8 @@ pub fn first_breach<K: Ordered + Copy + Owned>(
   claim never panics except ["deep recursion"]
   claim visits() <= (old shifts).size * (1 + 7 * tree.height())
   claim if result is some((time, total)) {
-    total == tree.sum_at(time) + moved_by(old shifts, time)
-      and not allowed.has(total)
+    total == tree.sum_at(:level, time) + moved_by(old shifts, time)
+      and not allowed.contains(Span.only(total))
       and holds_until(tree, allowed, old shifts, time - 1)
   } else {
     holds_until(tree, allowed, old shifts, Int.max_value())
@@ -54,8 +54,8 @@ pub fn first_breach<K: Ordered + Copy + Owned>(
       is_prefix_sum(shifts, index + 1, time)
     }
 
-    if tree.first_outside(shift.time, until, allowed.shifted(-offset)) is some(time) {
-      return (time, tree.total_at(time) + offset)
+    if tree.first_outside(shift.time, until, allowed.minus(Span.only(offset))) is some(time) {
+      return (time, tree.total_at(:level, time) + offset)
     }
   }
 
@@ -82,7 +82,7 @@ pub spec fn holds_until<K: Ordered + Copy + Owned>(
 ) -> Bool {
   every time: Int {
     if time <= until {
-      allowed.low <= tree.sum_at(time) + moved_by(shifts, time) <= allowed.high
+      allowed.low <= tree.sum_at(:level, time) + moved_by(shifts, time) <= allowed.high
     }
   }
 }

@@ -1,4 +1,4 @@
-import ./tree { Entry }
+import ./tree { Item }
 
 type Day = Int where 0 <= it <= 5
 type Small = Int where -9 <= it <= 9
@@ -13,7 +13,7 @@ test "it finds the breach that a scan finds" (
   slack: Day,
 ) {
   var tree: Tree<Int> = :empty
-  for key, (time, change) in held { tree.insert(Entry<Int> { key, time, change }) }
+  for key, (time, change) in held { tree.insert(Item<Int> { source: :entry(key), time, change }) }
   tight = tree.extremes(-1, 5)
   allowed = Span { low: tight.low - slack, high: tight.high + slack }
 

@@ -1,7 +1,7 @@
 // A plan's entries, kept both by key and by time. It knows nothing of limits.
 
 import ./forecast { Shift, moved_by }
-import ./tree { Amount, Entry, Tree, bit_length, visits }
+import ./tree { Amount, Entry, Item, Tree, bit_length, visits }
 
 // An entry without its key.
 pub data Dated { time: Int, change: Amount }
@@ -13,10 +13,10 @@ pub type Ledger<K: Key + Ordered + Copy + Owned> {
   claim @by_time.is_sound(), @by_time.is_balanced(), @by_time.is_shallow()
   claim @by_time.size() == @by_key.size
   claim every entry: Entry<K> {
-    @by_time.has(entry)
+    @by_time.has(tree.item_of(entry))
       == (@by_key.get(entry.key) == Dated { time: entry.time, change: entry.change })
   }
-  claim every time: Int { @by_time.sum_at(time) == @sum_at(time) }
+  claim every time: Int { @by_time.sum_at(:level, time) == @sum_at(time) }
 
 // Edits that haven't been made yet: the entry, or none, that each key they touch would be left
 // with.
@@ -88,10 +88,10 @@ fn Ledger.set(edit self, key: K, dated: Dated?) {
 
   claim visits() <= 36 * bit_length((old @by_key).size), @by_key.size <= (old @by_key).size + 1
 
-  if @by_key.swap_remove(key) is some(before) { @by_time.remove(before.with_key(key)) }
+  if @by_key.swap_remove(key) is some(before) { @by_time.remove(before.item(key)) }
   if dated is some(after) {
     @by_key[key] = after
-    @by_time.insert(after.with_key(key))
+    @by_time.insert(after.item(key))
   }
 
   proof tree.balance_keeps_it_shallow(@by_time)
@@ -99,6 +99,10 @@ fn Ledger.set(edit self, key: K, dated: Dated?) {
 
 pub fn Dated.with_key<K: Owned>(self, take key: K) -> Entry<K> {
   Entry { key, time: @time, change: @change }
+}
+
+fn Dated.item<K: Owned>(self, take key: K) -> Item<K> {
+  Item { source: :entry(key), time: @time, change: @change }
 }
 
 // The claims above are written in terms of these definitions, which are never compiled.

@@ -143,7 +143,7 @@ pub fn Plan.level_at(self, time: Int) -> Int {
   claim result == @level(time)
   claim @limits.floor <= result <= @limits.ceiling
 
-  Int(@opening + @ledger.by_time.total_at(time))
+  Int(@opening + @ledger.by_time.total_at(:level, time))
 }
 
 // The most that a new entry could take out at a time, without a shortage then or later.
@@ -179,7 +179,7 @@ pub fn Plan.earliest_fit(self, change: Amount, from: Int) -> Int? {
     }
   }
 
-  allowed = @allowed_totals().shifted(-change)
+  allowed = @allowed_totals().minus(Span.only(change))
   last_breach = @ledger.by_time.last_outside(from, Int.max_value(), allowed) else return from
   last_breach.checked_add(1)
 }

@@ -1,9 +1,8 @@
-// A range of totals, which includes both of its ends.
+// A range of totals, which includes both of its ends. Each end is only ever compared with the same
+// end of another span, so `low` may be above `high`.
 pub data Span { low: i128, high: i128 }
 
 pub fn Span.only(total: i128) -> Span { Span { low: total, high: total } }
-
-pub fn Span.has(self, total: i128) -> Bool { @low <= total <= @high }
 
 pub fn Span.contains(self, other: Span) -> Bool { @low <= other.low and other.high <= @high }
 
@@ -12,8 +11,12 @@ pub fn Span.joined(self, other: Span) -> Span {
   Span { low: min(@low, other.low), high: max(@high, other.high) }
 }
 
-pub fn Span.shifted(self, amount: i128) -> Span {
-  Span { low: @low + amount, high: @high + amount }
+pub fn Span.plus(self, other: Span) -> Span {
+  Span { low: @low + other.low, high: @high + other.high }
+}
+
+pub fn Span.minus(self, other: Span) -> Span {
+  Span { low: @low - other.low, high: @high - other.high }
 }
 
 // Neither end is further than this from 0.

@@ -1,13 +1,14 @@
-// A balanced (AVL) tree of dated changes, in order of time and then of key. Each node keeps the
-// lowest and highest running totals of its subtree, so a question about any stretch of time only
-// has to walk down the two edges of that stretch.
+// A balanced (AVL) tree of dated changes to the level and to its limits, in order of time. Each
+// node keeps the extremes of its subtree's reach (see tracks.stet), so a question about any stretch
+// of time only has to walk down the two edges of that stretch.
 //
-// The tree knows nothing of limits. Its totals are i128s, since many changes that share a time can
-// add up to far more than any level before the rest cancel them.
+// The totals are i128s, since many changes that share a time can add up to far more than any level
+// before the rest cancel them.
 
 part proofs/tree
 
 import ./span { Span }
+import ./tracks { Side, Totals, Track }
 
 // A change in the level. It's wider than an Int so that it can take a level from any Int to any
 // other, and one unit past it.
@@ -21,36 +22,40 @@ const max_size = 1 << 56
 // A gain, or if the change is negative a loss, that counts from its time on.
 pub data Entry<K> { key: K, time: Int, change: Amount }
 
+// What a node holds: an entry, or a step up or down in a limit.
+pub data Item<K> { source: Source<K>, time: Int, change: Amount }
+pub type Source<K> = entry(K) | step(Side)
+
 pub type Tree<K: Ordered + Copy + Owned> = empty | node(Node<K>)
 
 pub type Node<K: Ordered + Copy + Owned> {
   left: Tree<K>,
-  entry: Entry<K>,
+  item: Item<K>,
   right: Tree<K>,
 
-  // The rest describe the whole subtree, as if it had no other entries around it.
+  // The rest describe the whole subtree, as if it had no other items around it.
   height: Int,
-  total: i128,
+  totals: Totals,
   first_time: Int,
   last_time: Int,
 
-  // The lowest and highest running totals from first_time to just before last_time, or none if
-  // those are the same time. It leaves out last_time because entries outside the subtree may share
+  // The lowest and highest reach from first_time to just before last_time, or none if
+  // those are the same time. It leaves out last_time because items outside the subtree may share
   // it, and a total that counts only some of a time's changes is never a real level.
   inner: Span?,
 }
 
-fn Node.leaf(take entry: Entry<K>) -> Node<K> {
+fn Node.leaf(take item: Item<K>) -> Node<K> {
   claim result.is_sound()
   claim result.is_balanced()
 
-  (time, total) = (entry.time, entry.change)
+  (time, totals) = (item.time, Totals {}.moved(item.track(), item.change))
   Node {
     left: :empty,
-    entry,
+    item,
     right: :empty,
     height: 1,
-    total,
+    totals,
     first_time: time,
     last_time: time,
     inner: none,
@@ -60,35 +65,46 @@ fn Node.leaf(take entry: Entry<K>) -> Node<K> {
 // Does nothing. Each recursive function calls it at each node, so that claims can count those.
 fn visit() {}
 
-fn Entry.precedes<K: Ordered>(self, other: Entry<K>) -> Bool {
-  @time < other.time or (@time == other.time and @key < other.key)
+pub fn Item.track(self) -> Track {
+  if @source is :step(side) { :limit(side) } else { :level }
+}
+
+// At one time, the floor's step comes first, then the ceiling's, and then the entries by key.
+fn Item.precedes<K: Ordered>(self, other: Item<K>) -> Bool {
+  if @time != other.time { return @time < other.time }
+  match @source {
+    :step(:floor) => other.source is not :step(:floor)
+    :step(:ceiling) => other.source is :entry(_)
+    :entry(key) => other.source is :entry(other_key) and key < other_key
+  }
 }
 
 pub fn Tree.height(self) -> Int {
   if self is :node(node) { node.height } else { 0 }
 }
 
-fn Tree.total(self) -> i128 {
-  if self is :node(node) { node.total } else { 0 }
+fn Tree.totals(self) -> Totals {
+  if self is :node(node) { node.totals } else { Totals {} }
 }
 
-// The sum of the changes at or before a time.
-pub fn Tree.total_at(self, time: Int) -> i128 {
+// The sum of a track's changes at or before a time.
+pub fn Tree.total_at(self, track: Track, time: Int) -> i128 {
   proved require @is_sound()
-  claim result == @sum_at(time)
+  claim result == @sum_at(track, time)
   claim visits() <= @height()
 
   :node(node) = self else return 0
   visit()
-  proof splits_at_entry(node)
-  if time < node.entry.time { return node.left.total_at(time) }
-  node.total_through_entry() + node.right.total_at(time)
+  proof splits_at_item(node)
+  if time < node.item.time { return node.left.total_at(track, time) }
+  own = if node.item.track() == track { node.item.change } else { 0 }
+  node.left.totals().get(track) + own + node.right.total_at(track, time)
 }
 
 // What comes before the right child, and so is added to each of its running totals.
-fn Node.total_through_entry(self) -> i128 { @left.total() + @entry.change }
+fn Node.totals_through_item(self) -> Totals { @left.totals().moved(@item.track(), @item.change) }
 
-// The lowest and highest running totals from one time to another, including both.
+// The lowest and highest reach from one time to another, including both.
 pub fn Tree.extremes(self, from: Int, to: Int) -> Span {
   require from <= to
   proved require @is_sound()
@@ -97,7 +113,7 @@ pub fn Tree.extremes(self, from: Int, to: Int) -> Span {
 
   :node(node) = self else return Span.only(0)
   visit()
-  proof children_meet_at_entry(node)
+  proof children_meet_at_item(node)
   covers_inner = from <= node.first_time and (node.last_time <= to or node.last_time - 1 == to)
   if covers_inner { node.bounds(from, to) } else { node.extremes_of_children(from, to) }
 }
@@ -108,16 +124,16 @@ fn Node.extremes_of_children(self, from: Int, to: Int) -> Span {
   claim @has_extremes(from, to, result)
   claim visits() <= 2 + 2 * @edge_walk_below(from, to)
 
-  proof splits_at_entry(self)
-  if to < @entry.time { return @left.extremes(from, to) }
-  later = @right.extremes(max(from, @entry.time), to).shifted(@total_through_entry())
-  if from < @entry.time { @left.extremes(from, @entry.time - 1).joined(later) } else { later }
+  proof splits_at_item(self)
+  if to < @item.time { return @left.extremes(from, to) }
+  later = @right.extremes(max(from, @item.time), to).plus(@totals_through_item().reach())
+  if from < @item.time { @left.extremes(from, @item.time - 1).joined(later) } else { later }
 }
 
-// The first time, from one time to another, at which the running total is outside a span.
+// The first time, from one time to another, at which the reach is outside a span.
 pub fn Tree.first_outside(self, from: Int, to: Int, allowed: Span) -> Int? {
   require from <= to
-  proved require @is_sound(), allowed.is_within((1 << 126) - @size() * max_change)
+  proved require @is_sound(), allowed.is_within((1 << 126) - 2 * @size() * max_change)
   claim if result is some(found) {
     from <= found <= to
       and not @stays_in(allowed, found, found)
@@ -128,25 +144,25 @@ pub fn Tree.first_outside(self, from: Int, to: Int, allowed: Span) -> Int? {
 
   claim visits() <= 1 + 2 * @edge_walk(from, to) + if result is none { 0 } else { 2 * @height() }
 
-  :node(node) = self else return if allowed.has(0) { none } else { from }
+  :node(node) = self else return if allowed.contains(Span.only(0)) { none } else { from }
   visit()
   if allowed.contains(node.bounds(from, to)) { return none }
 
-  proof splits_at_entry(node)
-  proof children_meet_at_entry(node)
-  time = node.entry.time
+  proof splits_at_item(node)
+  proof children_meet_at_item(node)
+  time = node.item.time
   if from < time and node.left.first_outside(from, min(to, time - 1), allowed) is some(found) {
     return found
   }
 
   if to < time { return none }
-  node.right.first_outside(max(from, time), to, allowed.shifted(-node.total_through_entry()))
+  node.right.first_outside(max(from, time), to, allowed.minus(node.totals_through_item().reach()))
 }
 
-// The last time, from one time to another, at which the running total is outside a span.
+// The last time, from one time to another, at which the reach is outside a span.
 pub fn Tree.last_outside(self, from: Int, to: Int, allowed: Span) -> Int? {
   require from <= to
-  proved require @is_sound(), allowed.is_within((1 << 126) - @size() * max_change)
+  proved require @is_sound(), allowed.is_within((1 << 126) - 2 * @size() * max_change)
   claim if result is some(found) {
     from <= found <= to
       and not @stays_in(allowed, found, found)
@@ -157,14 +173,14 @@ pub fn Tree.last_outside(self, from: Int, to: Int, allowed: Span) -> Int? {
 
   claim visits() <= 1 + 2 * @edge_walk(from, to) + if result is none { 0 } else { 2 * @height() }
 
-  :node(node) = self else return if allowed.has(0) { none } else { to }
+  :node(node) = self else return if allowed.contains(Span.only(0)) { none } else { to }
   visit()
   if allowed.contains(node.bounds(from, to)) { return none }
 
-  proof splits_at_entry(node)
-  proof children_meet_at_entry(node)
-  time = node.entry.time
-  allowed_later = allowed.shifted(-node.total_through_entry())
+  proof splits_at_item(node)
+  proof children_meet_at_item(node)
+  time = node.item.time
+  allowed_later = allowed.minus(node.totals_through_item().reach())
   if time <= to and node.right.last_outside(max(from, time), to, allowed_later) is some(found) {
     return found
   }
@@ -173,18 +189,21 @@ pub fn Tree.last_outside(self, from: Int, to: Int, allowed: Span) -> Int? {
   node.left.last_outside(from, min(to, time - 1), allowed)
 }
 
-// A span that has every running total from one time to another, found without visiting a child.
+// A span that has the reach from one time to another, found without visiting a child.
 // It's exact if those times cover all that `inner` does.
 fn Node.bounds(self, from: Int, to: Int) -> Span {
   proved require @is_sound(), from <= to
-  claim every time in from..=to { result.low <= @sum_at(time) <= result.high }
+  claim every time in from..=to {
+    result.low <= @reach_at(:floor, time) and @reach_at(:ceiling, time) <= result.high
+  }
+
   claim if from <= @first_time and @last_time - 1 <= to { @has_extremes(from, to, result) }
 
   proof is_flat_outside(self)
 
-  var span = @inner else Span.only(if from < @first_time { 0 } else { @total })
+  var span = @inner else if from < @first_time { Span.only(0) } else { @totals.reach() }
   if from < @first_time { span = span.joined(Span.only(0)) }
-  if to >= @last_time { span = span.joined(Span.only(@total)) }
+  if to >= @last_time { span = span.joined(@totals.reach()) }
   span
 }
 
@@ -192,14 +211,15 @@ fn Node.bounds(self, from: Int, to: Int) -> Span {
 pub fn Tree.between(self, from: Int, to: Int) -> List<Entry<K>> {
   proved require @is_sound()
   claim every entry: Entry<K> {
-    result.has(entry) == (@has(entry) and from <= entry.time <= to)
+    result.has(entry) == (@has(item_of(entry)) and from <= entry.time <= to)
   }
 
   claim is_in_order(result)
   claim visits() <= 2 * @height() + result.size
   claim if is_all_time(from, to) {
-    result.size == @size()
-      and every time: Int { result.sum(entry => entry.change_by(time)) == @sum_at(time) }
+    result.size == @entry_count() and every time: Int {
+      result.sum(entry => entry.change_by(time)) == @sum_at(:level, time)
+    }
   }
 
   var found = List<Entry<K>>()
@@ -210,102 +230,109 @@ pub fn Tree.between(self, from: Int, to: Int) -> List<Entry<K>> {
 fn Tree.collect(self, from: Int, to: Int, edit found: List<Entry<K>>) {
   proved require @is_sound(), is_in_order(found)
   proved require every entry: Entry<K> {
-    if @has(entry) {
-      every earlier in found { earlier.precedes(entry) }
+    if @has(item_of(entry)) {
+      every earlier in found { item_of(earlier).precedes(item_of(entry)) }
     }
   }
 
   claim every entry: Entry<K> {
-    found.has(entry) == ((old found).has(entry) or (@has(entry) and from <= entry.time <= to))
+    found.has(entry)
+      == ((old found).has(entry) or (@has(item_of(entry)) and from <= entry.time <= to))
   }
 
   claim is_in_order(found)
   claim visits() <= @edge_walk(from, to - 1) + found.size - (old found).size
   claim if is_all_time(from, to) {
-    found.size == (old found).size + @size() and every time: Int {
+    found.size == (old found).size + @entry_count() and every time: Int {
       found.sum(entry => entry.change_by(time))
-        == (old found).sum(entry => entry.change_by(time)) + @sum_at(time)
+        == (old found).sum(entry => entry.change_by(time)) + @sum_at(:level, time)
     }
   }
 
   :node(node) = self else return
   visit()
-  proof children_meet_at_entry(node)
-  if from <= node.entry.time { node.left.collect(from, to, edit found) }
-  if from <= node.entry.time <= to { found.push(node.entry) }
-  if node.entry.time <= to { node.right.collect(from, to, edit found) }
+  proof children_meet_at_item(node)
+  if from <= node.item.time { node.left.collect(from, to, edit found) }
+  if from <= node.item.time <= to and node.item.source is :entry(key) {
+    found.push(Entry { key, time: node.item.time, change: node.item.change })
+  }
+
+  if node.item.time <= to { node.right.collect(from, to, edit found) }
 }
 
-// Adds an entry, whose key mustn't be in the tree already.
-pub fn Tree.insert(edit self, take entry: Entry<K>) {
+// Adds an item. The tree mustn't have one with the same source and time.
+pub fn Tree.insert(edit self, take item: Item<K>) {
   proved require @is_sound(), @size() < max_size
-  proved require every held: Entry<K> {
-    if @has(held) { held.key != entry.key }
+  proved require every held: Item<K> {
+    if @has(held) { held.source != item.source or held.time != item.time }
   }
 
   claim if (old self).is_balanced() { @is_balanced() and 0 <= @height() - (old self).height() <= 1 }
 
   claim @is_sound(), @size() == (old self).size() + 1
+  claim @entry_count() == (old self).entry_count() + (old item).entry_count()
   claim visits() <= 9 * (old self).height()
-  claim every other: Entry<K> { @has(other) == ((old self).has(other) or other == old entry) }
-  claim every time: Int {
-    @sum_at(time) == (old self).sum_at(time) + (old entry).change_by(time)
+  claim every other: Item<K> { @has(other) == ((old self).has(other) or other == old item) }
+  claim every track: Track, time: Int {
+    @sum_at(track, time) == (old self).sum_at(track, time) + (old item).change_by(track, time)
   }
 
   :node(node) = edit self else {
-    self = :node(Node.leaf(entry))
+    self = :node(Node.leaf(item))
     return
   }
 
   visit()
-  if entry.precedes(node.entry) { node.left.insert(entry) } else { node.right.insert(entry) }
+  if item.precedes(node.item) { node.left.insert(item) } else { node.right.insert(item) }
   node.rebalance()
 }
 
-// Removes an entry, which has to be in the tree.
-pub fn Tree.remove(edit self, entry: Entry<K>) {
-  proved require @is_sound(), @has(entry)
+// Removes an item, which has to be in the tree.
+pub fn Tree.remove(edit self, item: Item<K>) {
+  proved require @is_sound(), @has(item)
   claim @is_sound(), @size() == (old self).size() - 1
+  claim @entry_count() == (old self).entry_count() - item.entry_count()
   claim visits() <= 9 * (old self).height()
-  claim every other: Entry<K> { @has(other) == ((old self).has(other) and other != entry) }
-  claim every time: Int {
-    @sum_at(time) == (old self).sum_at(time) - entry.change_by(time)
+  claim every other: Item<K> { @has(other) == ((old self).has(other) and other != item) }
+  claim every track: Track, time: Int {
+    @sum_at(track, time) == (old self).sum_at(track, time) - item.change_by(track, time)
   }
 
   claim if (old self).is_balanced() { @is_balanced() and 0 <= (old self).height() - @height() <= 1 }
 
-  :node(node) = edit self else panic("the entry is in the tree")
+  :node(node) = edit self else panic("the item is in the tree")
   visit()
-  if entry.precedes(node.entry) {
-    node.left.remove(entry)
-  } else if node.entry.precedes(entry) {
-    node.right.remove(entry)
+  if item.precedes(node.item) {
+    node.left.remove(item)
+  } else if node.item.precedes(item) {
+    node.right.remove(item)
   } else if node.right is :empty {
     self = replace(edit node.left, :empty)
     return
   } else {
-    node.entry = node.right.pop_first()
+    node.item = node.right.pop_first()
   }
 
   node.rebalance()
 }
 
-fn Tree.pop_first(edit self) -> Entry<K> {
+fn Tree.pop_first(edit self) -> Item<K> {
   proved require @is_sound(), self is :node(_)
   claim @is_sound(), @size() == (old self).size() - 1
+  claim @entry_count() == (old self).entry_count() - result.entry_count()
   claim visits() <= 9 * (old self).height()
-  claim every other: Entry<K> { (old self).has(other) == (@has(other) or other == result) }
-  claim every other: Entry<K> {
+  claim every other: Item<K> { (old self).has(other) == (@has(other) or other == result) }
+  claim every other: Item<K> {
     if @has(other) { result.precedes(other) }
   }
 
   claim if (old self).is_balanced() { @is_balanced() and 0 <= (old self).height() - @height() <= 1 }
 
-  claim every time: Int {
-    @sum_at(time) == (old self).sum_at(time) - result.change_by(time)
+  claim every track: Track, time: Int {
+    @sum_at(track, time) == (old self).sum_at(track, time) - result.change_by(track, time)
   }
 
-  :node(node) = edit self else panic("the tree has an entry")
+  :node(node) = edit self else panic("the tree has an item")
   visit()
   if node.left is :node(_) {
     first = node.left.pop_first()
@@ -314,8 +341,8 @@ fn Tree.pop_first(edit self) -> Entry<K> {
   }
 
   rest = replace(edit node.right, :empty)
-  :node(first) = take replace(edit self, rest) else panic("the tree has an entry")
-  first.entry
+  :node(first) = take replace(edit self, rest) else panic("the tree has an item")
+  first.item
 }
 
 // Mends a node after one of its children has changed, and grown or shrunk by at most one level.
@@ -393,13 +420,13 @@ fn Node.refresh(edit self) {
   proved require @has_sound_parts()
   claim @is_sound(), @has_right_height()
   claim visits() <= 2
-  claim identical(@left, old @left), identical(@entry, old @entry), identical(@right, old @right)
+  claim identical(@left, old @left), identical(@item, old @item), identical(@right, old @right)
 
-  proof children_meet_at_entry(self)
+  proof children_meet_at_item(self)
   @height = max(@left.height(), @right.height()) + 1
-  @total = @total_through_entry() + @right.total()
-  @first_time = if @left is :node(child) { child.first_time } else { @entry.time }
-  @last_time = if @right is :node(child) { child.last_time } else { @entry.time }
+  @totals = @totals_through_item().plus(@right.totals())
+  @first_time = if @left is :node(child) { child.first_time } else { @item.time }
+  @last_time = if @right is :node(child) { child.last_time } else { @item.time }
 
   // These times cover each child's `inner`, so this goes no deeper than the children.
   @inner = if @first_time < @last_time {
@@ -416,6 +443,19 @@ pub spec fn Entry.change_by(self, time: Int) -> Int {
   if @time <= time { @change } else { 0 }
 }
 
+pub spec fn item_of<K: Ordered + Copy + Owned>(entry: Entry<K>) -> Item<K> {
+  Item { source: :entry(entry.key), time: entry.time, change: entry.change }
+}
+
+// What an item has added to a track's running total by a time.
+pub spec fn Item.change_by(self, track: Track, time: Int) -> Int {
+  if @time <= time and @track() == track { @change } else { 0 }
+}
+
+pub spec fn Item.entry_count(self) -> Int {
+  if @source is :entry(_) { 1 } else { 0 }
+}
+
 // The entries are in order of time and then of key, and none is repeated.
 pub spec fn is_in_order<K: Ordered + Copy + Owned>(entries: [Entry<K>]) -> Bool {
   every j in 0..entries.size {
@@ -429,10 +469,10 @@ spec fn is_all_time(from: Int, to: Int) -> Bool {
   from == Int.min_value() and to == Int.max_value()
 }
 
-pub spec fn Tree.has(self, entry: Entry<K>) -> Bool { self is :node(node) and node.has(entry) }
+pub spec fn Tree.has(self, item: Item<K>) -> Bool { self is :node(node) and node.has(item) }
 
-spec fn Node.has(self, entry: Entry<K>) -> Bool {
-  @left.has(entry) or @entry == entry or @right.has(entry)
+spec fn Node.has(self, item: Item<K>) -> Bool {
+  @left.has(item) or @item == item or @right.has(item)
 }
 
 pub spec fn Tree.size(self) -> Int {
@@ -447,50 +487,78 @@ spec fn Node.size(self) -> Int {
   @left.size() + 1 + @right.size()
 }
 
-// The running total at a time, worked out from the entries alone.
-pub spec fn Tree.sum_at(self, time: Int) -> Int {
-  claim -@size() * max_change <= result <= @size() * max_change
+pub spec fn Tree.entry_count(self) -> Int {
+  claim 0 <= result <= @size()
 
-  if self is :node(node) { node.sum_at(time) } else { 0 }
+  if self is :node(node) { node.entry_count() } else { 0 }
 }
 
-spec fn Node.sum_at(self, time: Int) -> Int {
-  claim -@size() * max_change <= result <= @size() * max_change
+spec fn Node.entry_count(self) -> Int {
+  claim 0 <= result <= @size()
 
-  @left.sum_at(time) + @entry.change_by(time) + @right.sum_at(time)
+  @left.entry_count() + @item.entry_count() + @right.entry_count()
 }
 
-// Every running total from one time to another is in the span.
+// A track's running total at a time, worked out from the items alone.
+pub spec fn Tree.sum_at(self, track: Track, time: Int) -> Int {
+  claim -@size() * max_change <= result <= @size() * max_change
+
+  if self is :node(node) { node.sum_at(track, time) } else { 0 }
+}
+
+spec fn Node.sum_at(self, track: Track, time: Int) -> Int {
+  claim -@size() * max_change <= result <= @size() * max_change
+
+  @left.sum_at(track, time) + @item.change_by(track, time) + @right.sum_at(track, time)
+}
+
+// How far the level has moved against one limit by a time.
+pub spec fn Tree.reach_at(self, side: Side, time: Int) -> Int {
+  @sum_at(:level, time) - @sum_at(:limit(side), time)
+}
+
+spec fn Node.reach_at(self, side: Side, time: Int) -> Int {
+  @sum_at(:level, time) - @sum_at(:limit(side), time)
+}
+
+// The reach is in the span from one time to another.
 pub spec fn Tree.stays_in(self, span: Span, from: Int, to: Int) -> Bool {
-  every time in from..=to { span.low <= @sum_at(time) <= span.high }
+  every time in from..=to {
+    span.low <= @reach_at(:floor, time) and @reach_at(:ceiling, time) <= span.high
+  }
 }
 
-// Every running total from one time to another is in the span, and each of its ends is one of them.
+// The reach is in the span from one time to another, and touches each of its ends.
 pub spec fn Tree.has_extremes(self, from: Int, to: Int, span: Span) -> Bool {
-  (every time in from..=to { span.low <= @sum_at(time) <= span.high })
-    and (any time in from..=to { @sum_at(time) == span.low })
-    and (any time in from..=to { @sum_at(time) == span.high })
+  (every time in from..=to {
+    span.low <= @reach_at(:floor, time) and @reach_at(:ceiling, time) <= span.high
+  })
+    and (any time in from..=to { @reach_at(:floor, time) == span.low })
+    and (any time in from..=to { @reach_at(:ceiling, time) == span.high })
 }
 
 spec fn Node.has_extremes(self, from: Int, to: Int, span: Span) -> Bool {
-  (every time in from..=to { span.low <= @sum_at(time) <= span.high })
-    and (any time in from..=to { @sum_at(time) == span.low })
-    and (any time in from..=to { @sum_at(time) == span.high })
+  (every time in from..=to {
+    span.low <= @reach_at(:floor, time) and @reach_at(:ceiling, time) <= span.high
+  })
+    and (any time in from..=to { @reach_at(:floor, time) == span.low })
+    and (any time in from..=to { @reach_at(:ceiling, time) == span.high })
 }
 
-// The entries are in order, and what each node keeps about its subtree is right.
+// The items are in order, and what each node keeps about its subtree is right.
 pub spec fn Tree.is_sound(self) -> Bool {
   if self is :node(node) { node.is_sound() } else { true }
 }
 
 spec fn Node.is_sound(self) -> Bool {
   @has_sound_parts()
-    and @total == @left.total() + @entry.change + @right.total()
-    and -@size() * max_change <= @total <= @size() * max_change
+    and @has_right_total(:level)
+    and @has_right_total(:limit(:floor))
+    and @has_right_total(:limit(:ceiling))
     and @has_right_height()
     and 1 <= @height <= @size()
-    and @first_time == (if @left is :node(child) { child.first_time } else { @entry.time })
-    and @last_time == (if @right is :node(child) { child.last_time } else { @entry.time })
+    and @first_time == (if @left is :node(child) { child.first_time } else { @item.time })
+    and @last_time == (if @right is :node(child) { child.last_time } else { @item.time })
     and if @inner is some(span) {
       @has_extremes(@first_time, @last_time - 1, span)
     } else {
@@ -498,23 +566,30 @@ spec fn Node.is_sound(self) -> Bool {
     }
 }
 
+spec fn Node.has_right_total(self, track: Track) -> Bool {
+  own = @item.change_by(track, @item.time)
+  @totals.get(track) == @left.totals().get(track) + own + @right.totals().get(track)
+    and -@size() * max_change <= @totals.get(track) <= @size() * max_change
+}
+
 // The node would be sound if it were refreshed.
 spec fn Node.has_sound_parts(self) -> Bool {
   @left.is_sound()
     and @right.is_sound()
     and @size() <= max_size
-    and (every other: Entry<K> {
-      if @left.has(other) { other.precedes(@entry) }
+    and (every other: Item<K> {
+      if @left.has(other) { other.precedes(@item) }
     })
-    and (every other: Entry<K> {
-      if @right.has(other) { @entry.precedes(other) }
+    and (every other: Item<K> {
+      if @right.has(other) { @item.precedes(other) }
     })
 }
 
 spec fn Node.holds_same_as(self, other: Node<K>) -> Bool {
   @size() == other.size()
-    and (every entry: Entry<K> { @has(entry) == other.has(entry) })
-    and (every time: Int { @sum_at(time) == other.sum_at(time) })
+    and @entry_count() == other.entry_count()
+    and (every item: Item<K> { @has(item) == other.has(item) })
+    and (every track: Track, time: Int { @sum_at(track, time) == other.sum_at(track, time) })
 }
 
 // No node's children differ in height by more than one, which keeps every path short.
@@ -542,7 +617,7 @@ pub spec fn Tree.edge_walk(self, from: Int, to: Int) -> Int {
 
 // The same for the children, each with its own part of the stretch.
 spec fn Node.edge_walk_below(self, from: Int, to: Int) -> Int {
-  time = @entry.time
+  time = @item.time
   (if from < time { @left.edge_walk(from, min(to, time - 1)) } else { 0 })
     + (if time <= to { @right.edge_walk(max(from, time), to) } else { 0 })
 }

@@ -2,56 +2,59 @@
 
 part of tree
 
-proof fn is_zero_before<K: Ordered + Copy + Owned>(tree: Tree<K>, time: Int) {
-  require every entry: Entry<K> {
-    if tree.has(entry) { time < entry.time }
+proof fn is_zero_before<K: Ordered + Copy + Owned>(tree: Tree<K>, track: Track, time: Int) {
+  require every item: Item<K> {
+    if tree.has(item) { time < item.time }
   }
 
-  claim tree.sum_at(time) == 0
+  claim tree.sum_at(track, time) == 0
 
   if tree is :node(node) {
-    is_zero_before(node.left, time)
-    is_zero_before(node.right, time)
+    is_zero_before(node.left, track, time)
+    is_zero_before(node.right, track, time)
   }
 }
 
-proof fn is_total_after<K: Ordered + Copy + Owned>(tree: Tree<K>, time: Int) {
+proof fn is_total_after<K: Ordered + Copy + Owned>(tree: Tree<K>, track: Track, time: Int) {
   require tree.is_sound()
-  require every entry: Entry<K> {
-    if tree.has(entry) { entry.time <= time }
+  require every item: Item<K> {
+    if tree.has(item) { item.time <= time }
   }
 
-  claim tree.sum_at(time) == tree.total()
+  claim tree.sum_at(track, time) == tree.totals().get(track)
 
   if tree is :node(node) {
-    is_total_after(node.left, time)
-    is_total_after(node.right, time)
+    is_total_after(node.left, track, time)
+    is_total_after(node.right, track, time)
   }
 }
 
-// Only the left child matters before a node's entry, and only the right one varies from there on.
-proof fn splits_at_entry<K: Ordered + Copy + Owned>(node: Node<K>) {
+// Only the left child matters before a node's item, and only the right one varies from there on.
+proof fn splits_at_item<K: Ordered + Copy + Owned>(node: Node<K>) {
   require node.has_sound_parts()
-  claim every time: Int {
-    if time < node.entry.time { node.sum_at(time) == node.left.sum_at(time) }
+  claim every track: Track, time: Int {
+    if time < node.item.time { node.sum_at(track, time) == node.left.sum_at(track, time) }
   } by {
-    is_zero_before(node.right, time)
+    is_zero_before(node.right, track, time)
   }
 
-  claim every time: Int {
-    if time >= node.entry.time {
-      node.sum_at(time) == node.left.total() + node.entry.change + node.right.sum_at(time)
+  claim every track: Track, time: Int {
+    if time >= node.item.time {
+      node.sum_at(track, time)
+        == node.left.totals().get(track)
+          + node.item.change_by(track, time)
+          + node.right.sum_at(track, time)
     }
   } by {
-    is_total_after(node.left, time)
+    is_total_after(node.left, track, time)
   }
 }
 
 proof fn times_are_ends<K: Ordered + Copy + Owned>(node: Node<K>) {
   require node.is_sound()
-  claim node.first_time <= node.entry.time <= node.last_time
-  claim every entry: Entry<K> {
-    if node.has(entry) { node.first_time <= entry.time <= node.last_time }
+  claim node.first_time <= node.item.time <= node.last_time
+  claim every item: Item<K> {
+    if node.has(item) { node.first_time <= item.time <= node.last_time }
   }
 
   if node.left is :node(child) { times_are_ends(child) }
@@ -61,16 +64,16 @@ proof fn times_are_ends<K: Ordered + Copy + Owned>(node: Node<K>) {
 proof fn is_flat_outside<K: Ordered + Copy + Owned>(node: Node<K>) {
   require node.is_sound()
   claim node.first_time <= node.last_time
-  claim every time: Int {
-    if time < node.first_time { node.sum_at(time) == 0 }
+  claim every track: Track, time: Int {
+    if time < node.first_time { node.sum_at(track, time) == 0 }
   } by {
-    is_zero_before(Tree<K>.node(node), time)
+    is_zero_before(Tree<K>.node(node), track, time)
   }
 
-  claim every time: Int {
-    if time >= node.last_time { node.sum_at(time) == node.total }
+  claim every track: Track, time: Int {
+    if time >= node.last_time { node.sum_at(track, time) == node.totals.get(track) }
   } by {
-    is_total_after(Tree<K>.node(node), time)
+    is_total_after(Tree<K>.node(node), track, time)
   }
 
   times_are_ends(node)
@@ -78,17 +81,17 @@ proof fn is_flat_outside<K: Ordered + Copy + Owned>(node: Node<K>) {
 
 proof fn ends_are_times<K: Ordered + Copy + Owned>(node: Node<K>) {
   require node.is_sound()
-  claim any entry: Entry<K> { node.has(entry) and entry.time == node.first_time }
-  claim any entry: Entry<K> { node.has(entry) and entry.time == node.last_time }
+  claim any item: Item<K> { node.has(item) and item.time == node.first_time }
+  claim any item: Item<K> { node.has(item) and item.time == node.last_time }
 
   if node.left is :node(child) { ends_are_times(child) }
   if node.right is :node(child) { ends_are_times(child) }
 }
 
-proof fn children_meet_at_entry<K: Ordered + Copy + Owned>(node: Node<K>) {
+proof fn children_meet_at_item<K: Ordered + Copy + Owned>(node: Node<K>) {
   require node.has_sound_parts()
-  claim if node.left is :node(child) { child.first_time <= child.last_time <= node.entry.time }
-  claim if node.right is :node(child) { node.entry.time <= child.first_time <= child.last_time }
+  claim if node.left is :node(child) { child.first_time <= child.last_time <= node.item.time }
+  claim if node.right is :node(child) { node.item.time <= child.first_time <= child.last_time }
 
   if node.left is :node(child) {
     ends_are_times(child)
@@ -105,7 +108,7 @@ pub proof fn bit_length_grows(small: Int, large: Int) {
   if small > 0 { bit_length_grows(small / 2, large / 2) }
 }
 
-// The smaller child has at most half the entries, and is at most two levels lower.
+// The smaller child has at most half the items, and is at most two levels lower.
 pub proof fn balance_keeps_it_shallow<K: Ordered + Copy + Owned>(tree: Tree<K>) {
   require tree.is_balanced()
   claim tree.is_shallow()
