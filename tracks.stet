@@ -37,3 +37,30 @@ pub fn Totals.plus(self, other: Totals) -> Totals {
 // How far the level has moved against the floor (`low`) and against the ceiling (`high`). Raising a
 // limit counts the same as lowering the level, so the span that this has to stay in never changes.
 pub fn Totals.reach(self) -> Span { Span { low: @level - @floor, high: @level - @ceiling } }
+
+// A set of tracks.
+pub data Tracks { level: Bool = false, floor: Bool = false, ceiling: Bool = false }
+
+pub fn Tracks.only(track: Track) -> Tracks {
+  Tracks {
+    level: track is :level,
+    floor: track is :limit(:floor),
+    ceiling: track is :limit(:ceiling),
+  }
+}
+
+pub fn Tracks.has(self, track: Track) -> Bool {
+  match track {
+    :level => @level
+    :limit(:floor) => @floor
+    :limit(:ceiling) => @ceiling
+  }
+}
+
+pub fn Tracks.joined(self, other: Tracks) -> Tracks {
+  Tracks {
+    level: @level or other.level,
+    floor: @floor or other.floor,
+    ceiling: @ceiling or other.ceiling,
+  }
+}

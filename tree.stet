@@ -8,7 +8,7 @@
 part proofs/tree
 
 import ./span { Span }
-import ./tracks { Side, Totals, Track }
+import ./tracks { Side, Totals, Track, Tracks }
 
 // A change in the level. It's wider than an Int so that it can take a level from any Int to any
 // other, and one unit past it.
@@ -39,6 +39,9 @@ pub type Node<K: Ordered + Copy + Owned> {
   first_time: Int,
   last_time: Int,
 
+  // The tracks that its items are on, so that a question about one can pass over the others.
+  tracks: Tracks,
+
   // The lowest and highest reach from first_time to just before last_time, or none if
   // those are the same time. It leaves out last_time because items outside the subtree may share
   // it, and a total that counts only some of a time's changes is never a real level.
@@ -49,15 +52,16 @@ fn Node.leaf(take item: Item<K>) -> Node<K> {
   claim result.is_sound()
   claim result.is_balanced()
 
-  (time, totals) = (item.time, Totals {}.moved(item.track(), item.change))
+  (track, time, change) = (item.track(), item.time, item.change)
   Node {
     left: :empty,
     item,
     right: :empty,
     height: 1,
-    totals,
+    totals: Totals {}.moved(track, change),
     first_time: time,
     last_time: time,
+    tracks: Tracks.only(track),
     inner: none,
   }
 }
@@ -87,6 +91,10 @@ fn Tree.totals(self) -> Totals {
   if self is :node(node) { node.totals } else { Totals {} }
 }
 
+fn Tree.tracks(self) -> Tracks {
+  if self is :node(node) { node.tracks } else { Tracks {} }
+}
+
 // The sum of a track's changes at or before a time.
 pub fn Tree.total_at(self, track: Track, time: Int) -> i128 {
   proved require @is_sound()
@@ -95,10 +103,47 @@ pub fn Tree.total_at(self, track: Track, time: Int) -> i128 {
 
   :node(node) = self else return 0
   visit()
+  proof lacks_other_tracks(self, track)
+  if not node.tracks.has(track) { return 0 }
+
   proof splits_at_item(node)
   if time < node.item.time { return node.left.total_at(track, time) }
   own = if node.item.track() == track { node.item.change } else { 0 }
   node.left.totals().get(track) + own + node.right.total_at(track, time)
+}
+
+// A limit's first step after a time.
+pub fn Tree.next_step(self, side: Side, after: Int) -> Item<K>? {
+  proved require @is_sound()
+  claim if result is some(step) {
+    @has(step) and step.source == :step(side) and step.time > after
+  }
+
+  claim every time: Int {
+    if time >= after and not (result is some(step) and step.time <= time) {
+      @sum_at(:limit(side), time) == @sum_at(:limit(side), after)
+    }
+  }
+
+  // A subtree that's wholly later is only entered if it has the answer.
+  spec is_all_later = self is :node(top) and after < top.first_time
+  claim if is_all_later and @tracks().has(:limit(side)) { result is not none }
+  claim visits()
+    <= (if is_all_later { 0 } else { @height() }) + if result is none { 0 } else { @height() }
+
+  :node(node) = self else return none
+  proof lacks_other_tracks(self, :limit(side))
+  if not node.tracks.has(:limit(side)) { return none }
+
+  visit()
+  proof splits_at_item(node)
+  proof children_meet_at_item(node)
+  if after < node.item.time {
+    if node.left.next_step(side, after) is some(step) { return step }
+    if node.item.track() == :limit(side) { return node.item }
+  }
+
+  node.right.next_step(side, after)
 }
 
 // What comes before the right child, and so is added to each of its running totals.
@@ -215,7 +260,8 @@ pub fn Tree.between(self, from: Int, to: Int) -> List<Entry<K>> {
   }
 
   claim is_in_order(result)
-  claim visits() <= 2 * @height() + result.size
+  claim if @entry_count() == @size() { visits() <= 2 * @height() + result.size }
+  claim visits() <= (2 + result.size) * @height()
   claim if is_all_time(from, to) {
     result.size == @entry_count() and every time: Int {
       result.sum(entry => entry.change_by(time)) == @sum_at(:level, time)
@@ -241,7 +287,15 @@ fn Tree.collect(self, from: Int, to: Int, edit found: List<Entry<K>>) {
   }
 
   claim is_in_order(found)
-  claim visits() <= @edge_walk(from, to - 1) + found.size - (old found).size
+
+  // Where there are steps, each entry may be at the end of a path of them.
+  claim if @entry_count() == @size() {
+    visits() <= @edge_walk(from, to - 1) + found.size - (old found).size
+  }
+
+  claim visits() <= @edge_walk(from, to - 1) + (found.size - (old found).size) * @height()
+  claim found.size
+    >= (old found).size + if @tracks().level and @edge_walk(from, to - 1) == 0 { 1 } else { 0 }
   claim if is_all_time(from, to) {
     found.size == (old found).size + @entry_count() and every time: Int {
       found.sum(entry => entry.change_by(time))
@@ -250,6 +304,9 @@ fn Tree.collect(self, from: Int, to: Int, edit found: List<Entry<K>>) {
   }
 
   :node(node) = self else return
+  proof lacks_other_tracks(self, :level)
+  if not node.tracks.level { return }
+
   visit()
   proof children_meet_at_item(node)
   if from <= node.item.time { node.left.collect(from, to, edit found) }
@@ -425,6 +482,7 @@ fn Node.refresh(edit self) {
   proof children_meet_at_item(self)
   @height = max(@left.height(), @right.height()) + 1
   @totals = @totals_through_item().plus(@right.totals())
+  @tracks = @left.tracks().joined(Tracks.only(@item.track())).joined(@right.tracks())
   @first_time = if @left is :node(child) { child.first_time } else { @item.time }
   @last_time = if @right is :node(child) { child.last_time } else { @item.time }
 
@@ -555,6 +613,7 @@ spec fn Node.is_sound(self) -> Bool {
     and @has_right_total(:level)
     and @has_right_total(:limit(:floor))
     and @has_right_total(:limit(:ceiling))
+    and @tracks == @left.tracks().joined(Tracks.only(@item.track())).joined(@right.tracks())
     and @has_right_height()
     and 1 <= @height <= @size()
     and @first_time == (if @left is :node(child) { child.first_time } else { @item.time })

@@ -68,6 +68,11 @@ fn expect_holds(tree: Tree<Int>, items: [Item<Int>]) {
       expect tree.total_at(track, from) == plain_total(items, track, from)
     }
 
+    for side in Side.all {
+      later = items.filter(item => item.source == :step(side) and item.time > from)
+      expect tree.next_step(side, from) == later.min_by(item => item.time)
+    }
+
     for to in -1..=8 {
       expect tree.between(from, to) == in_order.filter(entry => from <= entry.time <= to)
     }

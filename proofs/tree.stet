@@ -29,6 +29,23 @@ proof fn is_total_after<K: Ordered + Copy + Owned>(tree: Tree<K>, track: Track, 
   }
 }
 
+proof fn lacks_other_tracks<K: Ordered + Copy + Owned>(tree: Tree<K>, track: Track) {
+  require tree.is_sound()
+  claim if not tree.tracks().level { tree.entry_count() == 0 }
+  claim if not tree.tracks().has(track) {
+    every time: Int { tree.sum_at(track, time) == 0 }
+  }
+
+  claim every item: Item<K> {
+    if tree.has(item) { tree.tracks().has(item.track()) }
+  }
+
+  if tree is :node(node) {
+    lacks_other_tracks(node.left, track)
+    lacks_other_tracks(node.right, track)
+  }
+}
+
 // Only the left child matters before a node's item, and only the right one varies from there on.
 proof fn splits_at_item<K: Ordered + Copy + Owned>(node: Node<K>) {
   require node.has_sound_parts()
