@@ -1,28 +1,39 @@
-// A plan's entries, kept both by key and by time. It knows nothing of limits.
+// A plan's entries and the steps in its limits, kept both in maps and by time. It doesn't judge
+// whether the level is within the limits.
 
 import ./forecast { Shift, moved_by }
-import ./tree { Amount, Entry, Item, Tree, bit_length, visits }
+import ./tracks { Side }
+import ./tree { Amount, Entry, Item, Tree, bit_length, max_change, visits }
 
 // An entry without its key.
 pub data Dated { time: Int, change: Amount }
 
+// Gives a limit's running total a value from one time to another, including both.
+pub data Setting { side: Side, first: Int, last: Int, total: Amount } where first <= last
+
 pub type Ledger<K: Key + Ordered + Copy + Owned> {
   pub readonly by_key: Map<K, Dated>,
+
+  // How far a limit rises, at each time when it changes.
+  pub readonly steps: Map<(Side, Int), Amount>,
   pub readonly by_time: Tree<K>,
 }
   claim @by_time.is_sound(), @by_time.is_balanced(), @by_time.is_shallow()
-  claim @by_time.size() == @by_key.size
-  claim every entry: Entry<K> {
-    @by_time.has(tree.item_of(entry))
-      == (@by_key.get(entry.key) == Dated { time: entry.time, change: entry.change })
+  claim @by_time.size() == @size(), @by_time.entry_count() == @by_key.size
+  claim every item: Item<K> {
+    @by_time.has(item) == match item.source {
+      :entry(key) => @by_key.get(key) == Dated { time: item.time, change: item.change }
+      :step(side) => @steps.get((side, item.time)) == item.change
+    }
   }
+  claim every _, change in @steps { change != 0 }
   claim every time: Int { @by_time.sum_at(:level, time) == @sum_at(time) }
 
 // Edits that haven't been made yet: the entry, or none, that each key they touch would be left
 // with.
 pub type Draft<K: Key> = Map<K, Dated?>
 
-pub fn Ledger.new() -> Ledger<K> { Ledger { by_key: Map(), by_time: :empty } }
+pub fn Ledger.new() -> Ledger<K> { Ledger { by_key: Map(), steps: Map(), by_time: :empty } }
 
 // The entry that a key would have if the draft were committed.
 pub fn Ledger.get_after(self, draft: Draft<K>, key: K) -> Dated? {
@@ -63,15 +74,17 @@ pub fn Ledger.commit(edit self, draft: Draft<K>) {
     @sum_at(time) == (old self).sum_at(time) + (old self).moved_by_draft(draft, time)
   }
 
-  spec most = (old @by_key).size + draft.size
+  claim @keeps_limits(old self)
+
+  spec most = (old self).size() + draft.size
   claim visits() <= 36 * draft.size * bit_length(most)
 
   for key, drafted in draft {
     // Each key adds one entry at most, so the tree never outgrows `most`.
-    invariant @by_key.size <= most - _rest.size()
+    invariant @size() <= most - _rest.size()
     invariant visits() <= 36 * (draft.size - _rest.size()) * bit_length(most)
 
-    proof tree.bit_length_grows(@by_key.size, most)
+    proof tree.bit_length_grows(@size(), most)
     @set(key, drafted)
   }
 }
@@ -86,12 +99,88 @@ fn Ledger.set(edit self, key: K, dated: Dated?) {
     @sum_at(time) == (old self).sum_at(time) + (old self).moved_by_entry(key, dated, time)
   }
 
-  claim visits() <= 36 * bit_length((old @by_key).size), @by_key.size <= (old @by_key).size + 1
+  claim @keeps_limits(old self)
+  claim visits() <= 36 * bit_length((old self).size()), @size() <= (old self).size() + 1
 
   if @by_key.swap_remove(key) is some(before) { @by_time.remove(before.item(key)) }
   if dated is some(after) {
     @by_key[key] = after
     @by_time.insert(after.item(key))
+  }
+
+  proof tree.balance_keeps_it_shallow(@by_time)
+}
+
+// The last time before a limit next changes.
+pub fn Ledger.end_of_stretch(self, side: Side, from: Int) -> Int {
+  claim result >= from
+  claim every time in from..=result { @limit(side, time) == @limit(side, from) }
+  claim result == Int.max_value() or @limit(side, result + 1) != @limit(side, from)
+  claim visits() <= 2 * @by_time.height()
+
+  step = @by_time.next_step(side, from) else return Int.max_value()
+  proof tree.moves_by_its_step(@by_time, side, step)
+  step.time - 1
+}
+
+pub fn Ledger.set_limit(edit self, setting: Setting) {
+  // Each step has to be an Amount.
+  proved require every time: Int {
+    -max_change <= @limit(setting.side, time) - setting.total <= max_change
+  }
+
+  claim identical(@by_key, old @by_key)
+  claim every side: Side, time: Int {
+    @limit(side, time)
+      == if setting.covers(side, time) { setting.total } else { (old self).limit(side, time) }
+  }
+
+  Setting { side, first, last, total } = setting
+  if last < Int.max_value() {
+    @set_step(side, last + 1, @by_time.total_at(:limit(side), last + 1) - total)
+  }
+
+  before = if first > Int.min_value() { @by_time.total_at(:limit(side), first - 1) } else { 0 }
+  @set_step(side, first, total - before)
+
+  while @by_time.next_step(side, first) is some(step) and step.time <= last {
+    // Later times are out by as much as `last` is, until the steps in between are gone.
+    invariant identical(@by_key, old @by_key), @limit(side, first) == total
+    invariant every other: Side, time: Int {
+      if not setting.covers(other, time) {
+        @limit(other, time) - (old self).limit(other, time)
+          == if other == side and time > last { @limit(side, last) - total } else { 0 }
+      }
+    }
+
+    decreases @steps.size
+
+    @set_step(side, step.time, 0)
+  }
+}
+
+// Gives a limit a step at a time, in place of any that it had. That moves it at all later times.
+fn Ledger.set_step(edit self, side: Side, time: Int, change: Amount) {
+  spec was = (old self).limit(side, time) - (old @by_time).sum_before(:limit(side), time)
+  claim identical(@by_key, old @by_key)
+  claim every other: Side, at: Int {
+    @limit(other, at)
+      == (old self).limit(other, at) + if other == side and at >= time { change - was } else { 0 }
+  }
+
+  claim if change == 0 and (old @steps).has((side, time)) { @steps.size < (old @steps).size }
+
+  if @steps.swap_remove((side, time)) is some(before) {
+    step = Item<K> { source: :step(side), time, change: before }
+    proof tree.moves_by_its_step(@by_time, side, step)
+    @by_time.remove(step)
+  } else {
+    proof tree.is_flat_without_a_step(@by_time, side, time)
+  }
+
+  if change != 0 {
+    @steps[(side, time)] = change
+    @by_time.insert(Item { source: :step(side), time, change })
   }
 
   proof tree.balance_keeps_it_shallow(@by_time)
@@ -110,6 +199,19 @@ fn Dated.item<K: Owned>(self, take key: K) -> Item<K> {
 // What an entry, if there is one, has added to the running total by a time.
 pub spec fn change_by(entry: Dated?, time: Int) -> Int {
   if entry is some(dated) and dated.time <= time { dated.change } else { 0 }
+}
+
+pub spec fn Setting.covers(self, side: Side, time: Int) -> Bool {
+  @side == side and @first <= time <= @last
+}
+
+pub spec fn Ledger.size(self) -> Int { @by_key.size + @steps.size }
+
+// A limit's running total at a time.
+pub spec fn Ledger.limit(self, side: Side, time: Int) -> Int { @by_time.sum_at(:limit(side), time) }
+
+pub spec fn Ledger.keeps_limits(self, before: Ledger<K>) -> Bool {
+  every side: Side, time: Int { @limit(side, time) == before.limit(side, time) }
 }
 
 // The sum of the changes at or before a time.

@@ -13,3 +13,29 @@ test "both orders have each key's latest entry, and no other" (steps: List<(Name
       == Map.of(model, entry => (entry.key, Dated { time: entry.time, change: entry.change }))
   }
 }
+
+type Small = Int where -2 <= it <= 2
+
+test "a limit has the latest value that was set, and a step only where it changes" (
+  settings: List<(Side, Day, Day, Small)>,
+) {
+  var ledger = Ledger<Int>.new(), model = Map<(Side, Int), Int>()
+  for (side, one, other, total) in settings {
+    (first, last) = (min(one, other), max(one, other))
+    ledger.set_limit(Setting { side, first, last, total })
+    for time in first..=last { model[(side, time)] = total }
+  }
+
+  for side in Side.all {
+    var end = Int.max_value()
+    for time in reverse -1..=4 {
+      total = model.get((side, time)) else 0
+      expect ledger.by_time.total_at(:limit(side), time) == total
+      expect ledger.end_of_stretch(side, time) == end
+
+      changes_here = total != (model.get((side, time - 1)) else 0)
+      expect ledger.steps.has((side, time)) == changes_here
+      if changes_here { end = time - 1 }
+    }
+  }
+}

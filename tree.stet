@@ -16,8 +16,8 @@ pub type Amount = i128 where -max_change <= it <= max_change
 
 pub const max_change: i128 = 1 << 64
 
-// No Map or List is larger than this, so no total can come near the end of an i128's range.
-const max_size = 1 << 56
+// No two Maps hold more than this, so no total can come near the end of an i128's range.
+const max_size = 1 << 57
 
 // A gain, or if the change is negative a loss, that counts from its time on.
 pub data Entry<K> { key: K, time: Int, change: Amount }
@@ -568,6 +568,10 @@ spec fn Node.sum_at(self, track: Track, time: Int) -> Int {
   claim -@size() * max_change <= result <= @size() * max_change
 
   @left.sum_at(track, time) + @item.change_by(track, time) + @right.sum_at(track, time)
+}
+
+pub spec fn Tree.sum_before(self, track: Track, time: Int) -> Int {
+  if time == Int.min_value() { 0 } else { @sum_at(track, time - 1) }
 }
 
 // How far the level has moved against one limit by a time.

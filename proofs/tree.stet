@@ -46,6 +46,47 @@ proof fn lacks_other_tracks<K: Ordered + Copy + Owned>(tree: Tree<K>, track: Tra
   }
 }
 
+pub proof fn is_flat_without_a_step<K: Ordered + Copy + Owned>(
+  tree: Tree<K>,
+  side: Side,
+  time: Int,
+) {
+  require every item: Item<K> {
+    if tree.has(item) { item.source != :step(side) or item.time != time }
+  }
+
+  claim tree.sum_at(:limit(side), time) == tree.sum_before(:limit(side), time)
+
+  if tree is :node(node) {
+    is_flat_without_a_step(node.left, side, time)
+    is_flat_without_a_step(node.right, side, time)
+  }
+}
+
+pub proof fn moves_by_its_step<K: Ordered + Copy + Owned>(
+  tree: Tree<K>,
+  side: Side,
+  step: Item<K>,
+) {
+  require tree.is_sound(), tree.has(step), step.source == :step(side)
+  claim tree.sum_at(:limit(side), step.time)
+    == tree.sum_before(:limit(side), step.time) + step.change
+
+  if tree is :node(node) {
+    if step.precedes(node.item) {
+      moves_by_its_step(node.left, side, step)
+    } else {
+      is_flat_without_a_step(node.left, side, step.time)
+    }
+
+    if node.item.precedes(step) {
+      moves_by_its_step(node.right, side, step)
+    } else {
+      is_flat_without_a_step(node.right, side, step.time)
+    }
+  }
+}
+
 // Only the left child matters before a node's item, and only the right one varies from there on.
 proof fn splits_at_item<K: Ordered + Copy + Owned>(node: Node<K>) {
   require node.has_sound_parts()
