@@ -1,25 +1,30 @@
 // Works out what some changes would do to a tree's running totals, without making them.
 
 import ./span { Span }
+import ./tracks { Side, Totals, Track }
 import ./tree { Amount, Tree, max_change, visits }
 
-// An amount that's added to every running total from its time on.
-pub data Shift { time: Int, amount: Amount }
+// An amount that's added to a track's running total from its time on.
+pub data Shift { track: Track, time: Int, amount: Amount }
 
-// The first time at which the shifts would put the running total outside a span, and the total that
-// it would have. Every total has to be inside the span without them.
+// The first time at which the shifts would put the reach outside a span, and the totals that they
+// would leave there. The reach has to be inside the span at every time without them.
 pub fn first_breach<K: Ordered + Copy + Owned>(
   tree: Tree<K>,
   allowed: Span,
   take shifts: List<Shift>,
-) -> (Int, i128)? {
+) -> (Int, Totals)? {
   proved require tree.is_sound(), tree.stays_in(allowed, Int.min_value(), Int.max_value())
   proved require allowed.is_within(max_change)
   claim never panics except ["deep recursion"]
-  claim visits() <= (old shifts).size * (1 + 7 * tree.height())
-  claim if result is some((time, total)) {
-    total == tree.sum_at(:level, time) + moved_by(old shifts, time)
-      and not allowed.contains(Span.only(total))
+  claim visits()
+    <= (old shifts).size * (1 + 4 * tree.height())
+      + if (old shifts).is_empty() { 0 } else { 5 * tree.height() }
+  claim if result is some((time, totals)) {
+    (every track: Track {
+      totals.get(track) == tree.sum_at(track, time) + moved_by(old shifts, track, time)
+    })
+      and not allowed.contains(totals.reach())
       and holds_until(tree, allowed, old shifts, time - 1)
   } else {
     holds_until(tree, allowed, old shifts, Int.max_value())
@@ -27,15 +32,20 @@ pub fn first_breach<K: Ordered + Copy + Owned>(
 
   spec unsorted = shifts
   shifts.sort_by(shift => shift.time)
-  prove every time: Int { moved_by(shifts, time) == moved_by(unsorted, time) }
+  prove every track: Track, time: Int {
+    moved_by(shifts, track, time) == moved_by(unsorted, track, time)
+  }
 
-  // Between one shift and the next, every total moves by the same offset.
-  var offset: i128 = 0
+  // Between one shift and the next, each track moves by the same offset.
+  var offset = Totals {}
   for index, shift in shifts {
     // The offset is the sum of the shifts so far, and no breach comes before the next one.
-    invariant offset == shifts[..index].sum(done => done.amount)
-    invariant -index * max_change <= offset <= index * max_change
-    invariant visits() <= index * (1 + 7 * tree.height())
+    invariant every track: Track {
+      offset.get(track) == shifts[..index].sum(done => done.amount_on(track))
+    }
+
+    invariant offset.is_within(index * max_change)
+    invariant visits() <= index * (1 + 4 * tree.height())
     invariant holds_until(
       tree,
       allowed,
@@ -43,19 +53,27 @@ pub fn first_breach<K: Ordered + Copy + Owned>(
       if index < shifts.size { shifts[index].time - 1 } else { Int.max_value() },
     )
 
-    offset += shift.amount
+    offset = offset.moved(shift.track, shift.amount)
     var until = Int.max_value()
     if shifts.get(index + 1) is some(next) {
       if next.time == shift.time { continue }
       until = next.time - 1
     }
 
-    prove every time in shift.time..=until { moved_by(shifts, time) == offset } by {
-      is_prefix_sum(shifts, index + 1, time)
+    prove every track: Track, time: Int {
+      if shift.time <= time <= until { moved_by(shifts, track, time) == offset.get(track) }
+    } by {
+      is_prefix_sum(shifts, index + 1, track, time)
     }
 
-    if tree.first_outside(shift.time, until, allowed.minus(Span.only(offset))) is some(time) {
-      return (time, tree.total_at(:level, time) + offset)
+    if tree.first_outside(shift.time, until, allowed.minus(offset.reach())) is some(time) {
+      held = Totals {
+        level: tree.total_at(:level, time),
+        floor: tree.total_at(:limit(:floor), time),
+        ceiling: tree.total_at(:limit(:ceiling), time),
+      }
+
+      return (time, held.plus(offset))
     }
   }
 
@@ -64,16 +82,29 @@ pub fn first_breach<K: Ordered + Copy + Owned>(
 
 // The claims above are written in terms of these definitions, which are never compiled.
 
-pub spec fn Shift.amount_by(self, time: Int) -> Int {
-  if @time <= time { @amount } else { 0 }
+spec fn Shift.amount_on(self, track: Track) -> Int {
+  if @track == track { @amount } else { 0 }
 }
 
-// How far the shifts move the running total at a time.
-pub spec fn moved_by(shifts: [Shift], time: Int) -> Int {
-  shifts.sum(shift => shift.amount_by(time))
+pub spec fn Shift.amount_by(self, track: Track, time: Int) -> Int {
+  if @time <= time { @amount_on(track) } else { 0 }
 }
 
-// With the shifts, every running total up to and including a time is in the span.
+// How far the shifts move a track's running total at a time.
+pub spec fn moved_by(shifts: [Shift], track: Track, time: Int) -> Int {
+  shifts.sum(shift => shift.amount_by(track, time))
+}
+
+spec fn reach_after<K: Ordered + Copy + Owned>(
+  tree: Tree<K>,
+  shifts: [Shift],
+  side: Side,
+  time: Int,
+) -> Int {
+  tree.reach_at(side, time) + moved_by(shifts, :level, time) - moved_by(shifts, :limit(side), time)
+}
+
+// With the shifts, the reach is in the span up to and including a time.
 pub spec fn holds_until<K: Ordered + Copy + Owned>(
   tree: Tree<K>,
   allowed: Span,
@@ -82,17 +113,18 @@ pub spec fn holds_until<K: Ordered + Copy + Owned>(
 ) -> Bool {
   every time: Int {
     if time <= until {
-      allowed.low <= tree.sum_at(:level, time) + moved_by(shifts, time) <= allowed.high
+      allowed.low <= reach_after(tree, shifts, :floor, time)
+        and reach_after(tree, shifts, :ceiling, time) <= allowed.high
     }
   }
 }
 
-proof fn is_prefix_sum(shifts: [Shift], count: Int, time: Int) {
+proof fn is_prefix_sum(shifts: [Shift], count: Int, track: Track, time: Int) {
   require 0 <= count <= shifts.size
   require every index, shift in shifts { (index < count) == (shift.time <= time) }
-  claim moved_by(shifts, time) == shifts[..count].sum(shift => shift.amount)
+  claim moved_by(shifts, track, time) == shifts[..count].sum(shift => shift.amount_on(track))
 
   if shifts.size > 0 {
-    is_prefix_sum(shifts[..shifts.size - 1], min(count, shifts.size - 1), time)
+    is_prefix_sum(shifts[..shifts.size - 1], min(count, shifts.size - 1), track, time)
   }
 }

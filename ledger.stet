@@ -42,26 +42,31 @@ pub fn Ledger.get_after(self, draft: Draft<K>, key: K) -> Dated? {
 
 // How committing the draft would move the running totals.
 pub fn Ledger.shifts(self, draft: Draft<K>) -> List<Shift> {
-  claim every time: Int { moved_by(result, time) == @moved_by_draft(draft, time) }
+  claim every time: Int {
+    moved_by(result, :level, time) == @moved_by_draft(draft, time)
+  }
+
+  claim every side: Side, time: Int { moved_by(result, :limit(side), time) == 0 }
   claim result.size <= 2 * draft.size
 
   var shifts = List<Shift>()
   for key, drafted in draft {
     // The prover finds this by itself for some types of key, but a user's release needs it for all.
     invariant every time: Int {
-      moved_by(shifts, time)
+      moved_by(shifts, :level, time)
           + _rest.entry_list().sum(entry => @moved_by_entry(entry.key, entry.value, time))
         == @moved_by_draft(draft, time)
     }
 
+    invariant every side: Side, time: Int { moved_by(shifts, :limit(side), time) == 0 }
     invariant shifts.size <= 2 * (draft.size - _rest.size())
 
     if @by_key.get(key) is some(before) {
-      shifts.push(Shift { time: before.time, amount: -before.change })
+      shifts.push(Shift { track: :level, time: before.time, amount: -before.change })
     }
 
     if drafted is some(after) {
-      shifts.push(Shift { time: after.time, amount: after.change })
+      shifts.push(Shift { track: :level, time: after.time, amount: after.change })
     }
   }
 

@@ -307,8 +307,8 @@ fn Plan.check_limits(self, draft: Draft<K>) fails Refusal<K> {
   }
 
   shifts = @ledger.shifts(draft)
-  (time, total) = forecast.first_breach(@ledger.by_time, @allowed_totals(), shifts) else return
-  level = @opening + total
+  (time, totals) = forecast.first_breach(@ledger.by_time, @allowed_totals(), shifts) else return
+  level = @opening + totals.level
   if level < @limits.floor {
     fail :below_floor(Breach { time, level, limit: @limits.floor })
   }

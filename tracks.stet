@@ -38,6 +38,13 @@ pub fn Totals.plus(self, other: Totals) -> Totals {
 // limit counts the same as lowering the level, so the span that this has to stay in never changes.
 pub fn Totals.reach(self) -> Span { Span { low: @level - @floor, high: @level - @ceiling } }
 
+// No total is further than this from 0.
+pub spec fn Totals.is_within(self, distance: Int) -> Bool {
+  -distance <= @level <= distance
+    and -distance <= @floor <= distance
+    and -distance <= @ceiling <= distance
+}
+
 // A set of tracks.
 pub data Tracks { level: Bool = false, floor: Bool = false, ceiling: Bool = false }
 
