@@ -116,6 +116,10 @@ fn Ledger.set(edit self, key: K, dated: Dated?) {
   proof tree.balance_keeps_it_shallow(@by_time)
 }
 
+pub fn Ledger.limit_at(self, side: Side, time: Int) -> i128 {
+  @by_time.total_at(:limit(side), time)
+}
+
 // The last time before a limit next changes.
 pub fn Ledger.end_of_stretch(self, side: Side, from: Int) -> Int {
   claim result >= from
@@ -128,12 +132,33 @@ pub fn Ledger.end_of_stretch(self, side: Side, from: Int) -> Int {
   step.time - 1
 }
 
-pub fn Ledger.set_limit(edit self, setting: Setting) {
-  // Each step has to be an Amount.
-  proved require every time: Int {
-    -max_change <= @limit(setting.side, time) - setting.total <= max_change
+// Makes the settings in order, so that a later one wins.
+pub fn Ledger.set_limits(edit self, settings: [Setting]) {
+  proved require @can_take(settings)
+  claim identical(@by_key, old @by_key)
+  claim every side: Side, time: Int {
+    @limit(side, time)
+      == (old self).limit(side, time) + (old self).moved_by_settings(settings, side, time)
   }
 
+  claim if settings.is_empty() { visits() == 0 }
+
+  for index, setting in settings {
+    invariant identical(@by_key, old @by_key)
+    invariant every side: Side, time: Int {
+      @limit(side, time)
+        == (old self).limit(side, time)
+          + (old self).moved_by_settings(settings[..index], side, time)
+    }
+
+    invariant if index == 0 { visits() == 0 }
+
+    @set_limit(setting)
+  }
+}
+
+pub fn Ledger.set_limit(edit self, setting: Setting) {
+  proved require every time: Int { is_in_one_step(@limit(setting.side, time), setting.total) }
   claim identical(@by_key, old @by_key)
   claim every side: Side, time: Int {
     @limit(side, time)
@@ -141,11 +166,9 @@ pub fn Ledger.set_limit(edit self, setting: Setting) {
   }
 
   Setting { side, first, last, total } = setting
-  if last < Int.max_value() {
-    @set_step(side, last + 1, @by_time.total_at(:limit(side), last + 1) - total)
-  }
+  if last < Int.max_value() { @set_step(side, last + 1, @limit_at(side, last + 1) - total) }
 
-  before = if first > Int.min_value() { @by_time.total_at(:limit(side), first - 1) } else { 0 }
+  before = if first > Int.min_value() { @limit_at(side, first - 1) } else { 0 }
   @set_step(side, first, total - before)
 
   while @by_time.next_step(side, first) is some(step) and step.time <= last {
@@ -208,6 +231,29 @@ pub spec fn change_by(entry: Dated?, time: Int) -> Int {
 
 pub spec fn Setting.covers(self, side: Side, time: Int) -> Bool {
   @side == side and @first <= time <= @last
+}
+
+// The last of the settings to cover a limit at a time.
+pub spec fn latest(settings: [Setting], side: Side, time: Int) -> Setting? {
+  claim if result is some(setting) { settings.has(setting) }
+
+  last = try settings.last()
+  if last.covers(side, time) { last } else { latest(settings[..settings.size - 1], side, time) }
+}
+
+pub spec fn Ledger.moved_by_settings(self, settings: [Setting], side: Side, time: Int) -> Int {
+  if latest(settings, side, time) is some(setting) { setting.total - @limit(side, time) } else { 0 }
+}
+
+// The step from one total to the other is an Amount.
+spec fn is_in_one_step(from: Int, to: Int) -> Bool { -max_change <= to - from <= max_change }
+
+// So is every step that the settings could leave.
+pub spec fn Ledger.can_take(self, settings: [Setting]) -> Bool {
+  every setting in settings {
+    (every side: Side, time: Int { is_in_one_step(@limit(side, time), setting.total) })
+      and every other in settings { is_in_one_step(other.total, setting.total) }
+  }
 }
 
 pub spec fn Ledger.size(self) -> Int { @by_key.size + @steps.size }
