@@ -1,5 +1,5 @@
 // An ordered map of dated gains and losses, whose running level stays between a floor and a
-// ceiling.
+// ceiling. Either limit can change over time.
 //
 // A time is an Int in any unit. The level at a time is the opening level plus every change at or
 // before that time, so changes at the same time count together.
@@ -9,8 +9,10 @@ pub module
 part rules, proofs/levels
 
 import ./forecast
-import ./ledger { Dated, Draft, Ledger }
+import ./ledger { Dated, Draft, Ledger, Setting }
+import ./settings { add_shifts }
 import ./span { Span }
+import ./tracks { Side }
 import ./tree
 
 // A gain, or a loss if it's negative. Any Int is one.
@@ -22,20 +24,30 @@ pub type Entry<K> = tree.Entry<K>
 // The level may touch either limit.
 pub data Limits { floor: Int, ceiling: Int }
 
+// The limits in force from one time to another, including both.
+pub data Stretch { first: Int, last: Int, floor: Int, ceiling: Int }
+
 pub type Plan<K: Key + Ordered + Copy + Owned> {
+  // The limits that the plan was made with, which apply wherever no others were set.
   pub readonly limits: Limits,
   pub readonly opening: Int,
   ledger: Ledger<K>,
 }
   claim @limits.floor <= @opening <= @limits.ceiling
-  claim every time: Int { @limits.allows(@level(time)) }
+  claim every time: Int { @allows(time, @level(time)) }
+  claim every side: Side, time: Int { Int.min_value() <= @limit(side, time) <= Int.max_value() }
   claim every method { @limits == old @limits and @opening == old @opening }
   claim every method {
     if fails { identical(self, old self) }
   }
 
 // One step of a batch. Each case does what the method of the same name does.
-pub type Edit<K> = add(K, Int, Amount) | remove(K) | reschedule(K, Int)
+pub type Edit<K> =
+  | add(K, Int, Amount)
+  | remove(K)
+  | reschedule(K, Int)
+  | set_floor(Int, Int, Int)
+  | set_ceiling(Int, Int, Int)
 
 // The opening level isn't within the limits. No level is, if the floor is above the ceiling.
 pub data BadOpening { limits: Limits, opening: Int }
@@ -55,6 +67,7 @@ pub type Refusal<K> =
   | above_ceiling(Breach)
   | duplicate_key(K)
   | unknown_key(K)
+  | backward_times(Int, Int)  // A setting's first time, and its last, which is earlier.
 
 Refusal<K: Shown> is Shown {
   fn text(self) -> Text {
@@ -65,6 +78,7 @@ Refusal<K: Shown> is Shown {
         "the level would be {breach.level} at time {breach.time}, above the ceiling"
       :duplicate_key(key) => "there's already an entry with the key {key}"
       :unknown_key(key) => "there's no entry with the key {key}"
+      :backward_times(first, last) => "the first time, {first}, is after the last, {last}"
     }
   }
 }
@@ -81,6 +95,10 @@ pub fn Plan.new(limits: Limits, opening: Int = 0) -> Plan<K> fails BadOpening {
 
   claim if succeeds {
     (every key: K { result.get(key) is none }) and every time: Int { result.level(time) == opening }
+  }
+
+  claim if succeeds {
+    result.has_fixed_limits() and every time: Int { result.has_limits(time, limits) }
   }
 
   if not (limits.floor <= opening <= limits.ceiling) { fail BadOpening { limits, opening } }
@@ -125,7 +143,8 @@ pub fn Plan.entries(self) -> List<Entry<K>> {
 pub fn Plan.entries_between(self, from: Int, to: Int) -> List<Entry<K>> {
   claim never panics except ["deep recursion"]
   claim terminates
-  claim tree.visits() <= 4 * @log_size() + result.size
+  claim if @has_fixed_limits() { tree.visits() <= 4 * @log_size() + result.size }
+  claim tree.visits() <= 2 * @log_size() * (2 + result.size)
   claim every entry: Entry<K> {
     result.has(entry) == (@get(entry.key) == entry and from <= entry.time <= to)
   }
@@ -141,9 +160,46 @@ pub fn Plan.level_at(self, time: Int) -> Int {
   claim terminates
   claim tree.visits() <= 2 * @log_size()
   claim result == @level(time)
-  claim @limits.floor <= result <= @limits.ceiling
+  claim @allows(time, result)
 
   Int(@opening + @ledger.by_time.total_at(:level, time))
+}
+
+// The limits in force at a time.
+pub fn Plan.limits_at(self, time: Int) -> Limits {
+  claim never panics except ["deep recursion"]
+  claim terminates
+  claim tree.visits() <= 4 * @log_size()
+  claim @has_limits(time, result)
+
+  Limits {
+    floor: Int(@limits.floor + @ledger.limit_at(:floor, time)),
+    ceiling: Int(@limits.ceiling + @ledger.limit_at(:ceiling, time)),
+  }
+}
+
+// The limits from one time to another, including both, as stretches in order. They cover exactly
+// those times, and neighbors always differ in a limit.
+pub fn Plan.limits_between(self, from: Int, to: Int) -> List<Stretch> {
+  claim never panics except ["deep recursion"]
+  claim terminates
+  claim tree.visits() <= 12 * @log_size() * result.size
+  claim if from > to { result.is_empty() } else { @lists_limits(result, from, to) }
+
+  var stretches = List<Stretch>(), first = from
+  if from > to { return stretches }
+  loop {
+    invariant from <= first <= to, @lists_limits(stretches, from, first - 1)
+    invariant if stretches.last() is some(before) { not @has_limits(first, before.limits()) }
+    invariant tree.visits() <= 12 * @log_size() * stretches.size
+    decreases to - first
+
+    Limits { floor, ceiling } = @limits_at(first)
+    end = min(@ledger.end_of_stretch(:floor, first), @ledger.end_of_stretch(:ceiling, first))
+    stretches.push(Stretch { first, last: min(end, to), floor, ceiling })
+    if end >= to { return stretches }
+    first = end + 1
+  }
 }
 
 // The most that a new entry could take out at a time, without a shortage then or later.
@@ -191,6 +247,7 @@ pub fn Plan.add(edit self, key: K, time: Int, change: Amount) fails Refusal<K> {
   claim tree.visits() <= (old self).max_visits(1)
   claim succeeds == ((old self).get(key) is none and (old self).fits(time, change))
   claim if fails refusal { (old self).explains([:add(key, time, change)], refusal) }
+  claim @keeps_limits(old self)
   claim if succeeds {
     @get(key) == Entry { key, time, change } and @keeps_others(old self, key)
   }
@@ -205,6 +262,7 @@ pub fn Plan.remove(edit self, key: K) fails Refusal<K> {
   claim tree.visits() <= (old self).max_visits(1)
   claim succeeds == (old self).accepts([:remove(key)])
   claim if fails refusal { (old self).explains([:remove(key)], refusal) }
+  claim @keeps_limits(old self)
   claim if succeeds { @get(key) is none and @keeps_others(old self, key) }
 
   @apply([:remove(key)])
@@ -217,6 +275,7 @@ pub fn Plan.reschedule(edit self, key: K, time: Int) fails Refusal<K> {
   claim tree.visits() <= (old self).max_visits(1)
   claim succeeds == (old self).accepts([:reschedule(key, time)])
   claim if fails refusal { (old self).explains([:reschedule(key, time)], refusal) }
+  claim @keeps_limits(old self)
   claim if succeeds {
     (old self).get(key) is some(before)
       and @get(key) == Entry { key, time, change: before.change }
@@ -226,12 +285,63 @@ pub fn Plan.reschedule(edit self, key: K, time: Int) fails Refusal<K> {
   @apply([:reschedule(key, time)])
 }
 
-// Makes all of the edits, or none. Each edit sees the keys that those before it leave, and the
-// first to misuse a key is reported. The limits only apply to the plan that the whole batch leaves.
+// Replaces the floor from one time to another, including both. It may be higher or lower.
+pub fn Plan.set_floor(edit self, first: Int, last: Int, floor: Int) fails Refusal<K> {
+  claim never panics except ["deep recursion"]
+  claim terminates
+  claim succeeds
+    == (first <= last and every time in first..=last { (old self).level(time) >= floor })
+  claim if fails refusal {
+    (old self).explains([:set_floor(first, last, floor)], refusal)
+  }
+
+  claim @keeps_entries(old self)
+  claim if succeeds {
+    every side: Side, time: Int {
+      @limit(side, time)
+        == if side is :floor and first <= time <= last {
+          floor
+        } else {
+          (old self).limit(side, time)
+        }
+    }
+  }
+
+  @apply([:set_floor(first, last, floor)])
+}
+
+// Replaces the ceiling from one time to another, including both. It may be higher or lower.
+pub fn Plan.set_ceiling(edit self, first: Int, last: Int, ceiling: Int) fails Refusal<K> {
+  claim never panics except ["deep recursion"]
+  claim terminates
+  claim succeeds
+    == (first <= last and every time in first..=last { (old self).level(time) <= ceiling })
+  claim if fails refusal {
+    (old self).explains([:set_ceiling(first, last, ceiling)], refusal)
+  }
+
+  claim @keeps_entries(old self)
+  claim if succeeds {
+    every side: Side, time: Int {
+      @limit(side, time)
+        == if side is :ceiling and first <= time <= last {
+          ceiling
+        } else {
+          (old self).limit(side, time)
+        }
+    }
+  }
+
+  @apply([:set_ceiling(first, last, ceiling)])
+}
+
+// Makes all of the edits, or none. Each edit sees the keys that those before it leave, and a later
+// setting wins over an earlier one. The first edit to misuse a key or have backward times is
+// reported. The limits only apply to the plan that the whole batch leaves.
 pub fn Plan.apply(edit self, edits: [Edit<K>]) fails Refusal<K> {
   claim never panics except ["deep recursion"]
   claim terminates
-  claim tree.visits() <= (old self).max_visits(edits.size)
+  claim if sets_no_limit(edits) { tree.visits() <= (old self).max_visits(edits.size) }
   claim succeeds == (old self).accepts(edits)
   claim if fails refusal { (old self).explains(edits, refusal) }
   claim if succeeds {
@@ -242,33 +352,42 @@ pub fn Plan.apply(edit self, edits: [Edit<K>]) fails Refusal<K> {
     every time: Int { @level(time) == (old self).level_after(edits, time) }
   }
 
+  claim if succeeds {
+    every side: Side, time: Int {
+      @limit(side, time) == (old self).limit_after(edits, side, time)
+    }
+  }
+
   draft = @draft(edits)
-  proof fits_max_visits(@ledger.by_key.size, draft.size, edits.size)
-  @check_limits(draft)
+  settings = @settings_in(edits)
+  proof fits_max_visits(@ledger.size(), draft.size, edits.size)
+  @check_limits(draft, settings)
   @ledger.commit(draft)
+  @ledger.set_limits(settings)
 }
 
 // Fails exactly as `apply` would, but never changes the plan.
 pub fn Plan.check(self, edits: [Edit<K>]) fails Refusal<K> {
   claim never panics except ["deep recursion"]
   claim terminates
-  claim tree.visits() <= @max_visits(edits.size)
+  claim if sets_no_limit(edits) { tree.visits() <= @max_visits(edits.size) }
   claim succeeds == @accepts(edits)
   claim if fails refusal { @explains(edits, refusal) }
 
   draft = @draft(edits)
-  proof fits_max_visits(@ledger.by_key.size, draft.size, edits.size)
-  @check_limits(draft)
+  settings = @settings_in(edits)
+  proof fits_max_visits(@ledger.size(), draft.size, edits.size)
+  @check_limits(draft, settings)
 }
 
 fn Plan.draft(self, edits: [Edit<K>]) -> Draft<K> fails Refusal<K> {
-  claim succeeds == @keys_are_right(edits)
+  claim succeeds == @is_well_formed(edits)
   claim if fails refusal { @explains(edits, refusal) }
   claim if succeeds { @is_draft_of(edits, result) and result.size <= edits.size }
 
   var draft = Draft<K>()
   for index, step in edits {
-    invariant @keys_are_right(edits[..index]), @is_draft_of(edits[..index], draft)
+    invariant @is_well_formed(edits[..index]), @is_draft_of(edits[..index], draft)
     invariant draft.size <= index
 
     match step {
@@ -284,39 +403,71 @@ fn Plan.draft(self, edits: [Edit<K>]) -> Draft<K> fails Refusal<K> {
         dated = @ledger.get_after(draft, key) else fail :unknown_key(key)
         draft[key] = Dated { ..dated, time }
       }
+      :set_floor(first, last, _) | :set_ceiling(first, last, _) => {
+        if first > last { fail :backward_times(first, last) }
+      }
     }
   }
 
   draft
 }
 
-fn Plan.check_limits(self, draft: Draft<K>) fails Refusal<K> {
-  claim tree.visits() <= draft.size * (2 + 28 * @log_size())
-  claim succeeds == every time: Int {
-    @limits.allows(@level(time) + @ledger.moved_by_draft(draft, time))
+// A batch's settings, in order, each measured from the limit that the plan was made with.
+fn Plan.settings_in(self, edits: [Edit<K>]) -> List<Setting> {
+  proved require @is_well_formed(edits)
+  claim @are_settings_of(edits, result), @are_possible(result)
+  claim if sets_no_limit(edits) { result.is_empty() }
+
+  var settings = List<Setting>()
+  for index, step in edits {
+    invariant @are_settings_of(edits[..index], settings), @are_possible(settings)
+    invariant if sets_no_limit(edits) { settings.is_empty() }
+
+    match step {
+      :set_floor(first, last, floor) =>
+        settings.push(Setting { side: :floor, first, last, total: i128(floor) - @limits.floor })
+      :set_ceiling(first, last, ceiling) => settings.push(Setting {
+        side: :ceiling,
+        first,
+        last,
+        total: i128(ceiling) - @limits.ceiling,
+      })
+      :add(_, _, _) | :remove(_) | :reschedule(_, _) => {}
+    }
   }
 
+  settings
+}
+
+fn Plan.check_limits(self, draft: Draft<K>, settings: [Setting]) fails Refusal<K> {
+  proved require @are_possible(settings)
+  claim if settings.is_empty() { tree.visits() <= draft.size * (2 + 28 * @log_size()) }
+  claim succeeds == every time: Int { @holds_with(draft, settings, time) }
   claim if fails refusal {
-    @breach_of(refusal) is some(breach)
-      and breach.level == @level(breach.time) + @ledger.moved_by_draft(draft, breach.time)
+    breach_of(refusal) is some((side, breach))
+      and breach.level == @level_with(draft, breach.time)
+      and is_broken(
+        side,
+        breach,
+        @limit_with(settings, :floor, breach.time),
+        @limit_with(settings, :ceiling, breach.time),
+      )
       and every time: Int {
-        if time < breach.time {
-          @limits.allows(@level(time) + @ledger.moved_by_draft(draft, time))
-        }
+        if time < breach.time { @holds_with(draft, settings, time) }
       }
   }
 
-  shifts = @ledger.shifts(draft)
+  var shifts = @ledger.shifts(draft)
+  add_shifts(@ledger, settings, edit shifts)
   (time, totals) = forecast.first_breach(@ledger.by_time, @allowed_totals(), shifts) else return
   level = @opening + totals.level
-  if level < @limits.floor {
-    fail :below_floor(Breach { time, level, limit: @limits.floor })
-  }
-
-  fail :above_ceiling(Breach { time, level, limit: @limits.ceiling })
+  floor = Int(@limits.floor + totals.floor)
+  if level < floor { fail :below_floor(Breach { time, level, limit: floor }) }
+  fail :above_ceiling(Breach { time, level, limit: Int(@limits.ceiling + totals.ceiling) })
 }
 
-// The tree's totals leave out the opening level, so the limits on them do too.
+// The span that the tree's reach has to stay in. Its totals leave out the opening level and the
+// limits that the plan was made with, so this allows for those.
 fn Plan.allowed_totals(self) -> Span {
   Span { low: i128(@limits.floor) - @opening, high: i128(@limits.ceiling) - @opening }
 }

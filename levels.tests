@@ -166,6 +166,7 @@ test "failures say what went wrong" {
     == "the level would be -2 at time 7, above the ceiling"
   expect "{Refusal<Int>.duplicate_key(4)}" == "there's already an entry with the key 4"
   expect "{Refusal<Int>.unknown_key(4)}" == "there's no entry with the key 4"
+  expect "{Refusal<Int>.backward_times(9, 8)}" == "the first time, 9, is after the last, 8"
   bad = BadOpening { limits: Limits { floor: 1, ceiling: 5 }, opening: 0 }
   expect "{bad}" == "the opening level 0 isn't between the floor 1 and the ceiling 5"
 }

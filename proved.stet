@@ -43,15 +43,16 @@ pub fn no_batch_breaks_a_limit(
   opening: Int,
   batches: [List<Edit<Text>>],
   time: Int,
-) -> Int {
-  claim if succeeds { limits.floor <= result <= limits.ceiling }
+) -> Bool {
+  claim if succeeds { result }
 
   var plan = Plan<Text>.new(limits, opening)
   for batch in batches {
     plan.apply(batch) catch _ {}
   }
 
-  plan.level_at(time)
+  in_force = plan.limits_at(time)
+  in_force.floor <= plan.level_at(time) <= in_force.ceiling
 }
 
 // A new plan has nothing in it, and stays at its opening level.
@@ -123,7 +124,7 @@ proof fn adds_each_entry(empty: Plan<Text>, entries: [Entry<Text>], edits: [Edit
     every i in 0..j { entries[i].key != entries[j].key }
   }
 
-  claim empty.keys_are_right(edits)
+  claim empty.is_well_formed(edits)
   claim every entry in entries { empty.entry_after(edits, entry.key) == entry }
   claim every key: Text {
     if empty.entry_after(edits, key) is some(entry) { entry.key == key and entries.has(entry) }

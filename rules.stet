@@ -7,19 +7,61 @@ pub spec fn Limits.allows(self, level: Int) -> Bool { @floor <= level <= @ceilin
 // The opening level, plus the change of every entry at or before a time.
 pub spec fn Plan.level(self, time: Int) -> Int { @opening + @ledger.sum_at(time) }
 
-// About log2 of the number of entries. The limits on each call's visits are multiples of it.
-pub spec fn Plan.log_size(self) -> Int { tree.bit_length(@ledger.by_key.size) }
+// The floor or the ceiling that's in force at a time.
+spec fn Plan.limit(self, side: Side, time: Int) -> Int {
+  @first_limit(side) + @ledger.limit(side, time)
+}
 
-// The most nodes that a batch may visit: for each edit, a multiple of log2 of the most entries that
-// the plan could hold along the way.
+spec fn Plan.first_limit(self, side: Side) -> Int {
+  if side is :floor { @limits.floor } else { @limits.ceiling }
+}
+
+pub spec fn Plan.has_limits(self, time: Int, limits: Limits) -> Bool {
+  @limit(:floor, time) == limits.floor and @limit(:ceiling, time) == limits.ceiling
+}
+
+// A level is within the limits in force at a time.
+pub spec fn Plan.allows(self, time: Int, level: Int) -> Bool {
+  @limit(:floor, time) <= level <= @limit(:ceiling, time)
+}
+
+pub spec fn Stretch.limits(self) -> Limits { Limits { floor: @floor, ceiling: @ceiling } }
+
+// The stretches cover exactly those times, in order. Each has the limits in force throughout it,
+// and they differ from its neighbors'.
+pub spec fn Plan.lists_limits(self, stretches: [Stretch], from: Int, to: Int) -> Bool {
+  if stretches.is_empty() { return from > to }
+  stretches[0].first == from
+    and stretches[stretches.size - 1].last == to
+    and (every i in 1..stretches.size {
+      stretches[i].first == stretches[i - 1].last + 1
+        and stretches[i].limits() != stretches[i - 1].limits()
+    })
+    and every stretch in stretches { @is_in_force(stretch) }
+}
+
+pub spec fn Plan.is_in_force(self, stretch: Stretch) -> Bool {
+  stretch.first <= stretch.last
+    and every time in stretch.first..=stretch.last { @has_limits(time, stretch.limits()) }
+}
+
+// Neither limit has a step, as when none was ever set.
+pub spec fn Plan.has_fixed_limits(self) -> Bool { @ledger.steps.is_empty() }
+
+// About log2 of the number of entries and steps. A stretch begins with two steps at most. The
+// limits on each call's visits are multiples of it.
+pub spec fn Plan.log_size(self) -> Int { tree.bit_length(@ledger.size()) }
+
+// The most nodes that a batch with no settings may visit: for each edit, a multiple of log2 of the
+// most entries and steps that the plan could hold along the way.
 pub spec fn Plan.max_visits(self, edit_count: Int) -> Int {
-  70 * edit_count * tree.bit_length(@ledger.by_key.size + edit_count)
+  70 * edit_count * tree.bit_length(@ledger.size() + edit_count)
 }
 
 // A new change at a time would leave the level within its limits, then and ever after.
 pub spec fn Plan.fits(self, time: Int, change: Int) -> Bool {
   every later: Int {
-    if later >= time { @limits.allows(@level(later) + change) }
+    if later >= time { @allows(later, @level(later) + change) }
   }
 }
 
@@ -27,17 +69,31 @@ pub spec fn Plan.keeps_others(self, before: Plan<K>, key: K) -> Bool {
   every other: K { other == key or @get(other) == before.get(other) }
 }
 
-spec fn Edit.key(self) -> K {
+pub spec fn Plan.keeps_entries(self, before: Plan<K>) -> Bool {
+  (every key: K { @get(key) == before.get(key) })
+    and every time: Int { @level(time) == before.level(time) }
+}
+
+pub spec fn Plan.keeps_limits(self, before: Plan<K>) -> Bool {
+  every side: Side, time: Int { @limit(side, time) == before.limit(side, time) }
+}
+
+spec fn Edit.key(self) -> K? {
   match self {
-    :add(key, _, _) | :remove(key) | :reschedule(key, _) => key
+    :add(key, _, _) | :remove(key) | :reschedule(key, _) => some(key)
+    :set_floor(_, _, _) | :set_ceiling(_, _, _) => none
   }
+}
+
+pub spec fn sets_no_limit<K: Key + Ordered + Copy + Owned>(edits: [Edit<K>]) -> Bool {
+  every step in edits { step.key() is not none }
 }
 
 // The entry that a key would have after some edits.
 pub spec fn Plan.entry_after(self, edits: [Edit<K>], key: K) -> Entry<K>? {
   last = edits.last() else return @get(key)
   before = @entry_after(edits[..edits.size - 1], key)
-  if last.key() != key { return before }
+  if last.key() != some(key) { return before }
   match last {
     :add(_, time, change) => Entry { key, time, change }
     :remove(_) => none
@@ -46,6 +102,7 @@ pub spec fn Plan.entry_after(self, edits: [Edit<K>], key: K) -> Entry<K>? {
     } else {
       none
     }
+    :set_floor(_, _, _) | :set_ceiling(_, _, _) => before
   }
 }
 
@@ -54,53 +111,112 @@ pub spec fn Plan.entry_after(self, edits: [Edit<K>], key: K) -> Entry<K>? {
 pub spec fn Plan.level_after(self, edits: [Edit<K>], time: Int) -> Int {
   last = edits.last() else return @level(time)
   earlier = edits[..edits.size - 1]
-  taken = if @entry_after(earlier, last.key()) is some(entry) { entry.change_by(time) } else { 0 }
-  added = if @entry_after(edits, last.key()) is some(entry) { entry.change_by(time) } else { 0 }
+  key = last.key() else return @level_after(earlier, time)
+  taken = if @entry_after(earlier, key) is some(entry) { entry.change_by(time) } else { 0 }
+  added = if @entry_after(edits, key) is some(entry) { entry.change_by(time) } else { 0 }
   @level_after(earlier, time) - taken + added
 }
 
-// Each addition has a key that's free by then, and each other edit has one that's in use.
-pub spec fn Plan.keys_are_right(self, edits: [Edit<K>]) -> Bool {
-  every index, step in edits {
-    (step is :add(_, _, _)) == (@entry_after(edits[..index], step.key()) is none)
+// The limit that a time would have after some edits, which is that of the last setting to cover it.
+spec fn Plan.limit_after(self, edits: [Edit<K>], side: Side, time: Int) -> Int {
+  step = edits.last() else return @limit(side, time)
+  match step {
+    :set_floor(first, last, floor) if side is :floor and first <= time <= last => floor
+    :set_ceiling(first, last, ceiling) if side is :ceiling and first <= time <= last => ceiling
+    else => @limit_after(edits[..edits.size - 1], side, time)
   }
+}
+
+// What's wrong with an edit that follows some others, whatever the level is.
+spec fn Plan.misuse(self, earlier: [Edit<K>], step: Edit<K>) -> Refusal<K>? {
+  match step {
+    :add(key, _, _) if @entry_after(earlier, key) is not none => :duplicate_key(key)
+    :remove(key) | :reschedule(key, _) if @entry_after(earlier, key) is none => :unknown_key(key)
+    :set_floor(first, last, _) | :set_ceiling(first, last, _) if first > last =>
+      :backward_times(first, last)
+    else => none
+  }
+}
+
+// No edit misuses a key or has backward times.
+pub spec fn Plan.is_well_formed(self, edits: [Edit<K>]) -> Bool {
+  every index, step in edits { @misuse(edits[..index], step) is none }
+}
+
+// The edits would leave the level at a time within the limits that they'd leave there.
+spec fn Plan.holds_after(self, edits: [Edit<K>], time: Int) -> Bool {
+  @limit_after(edits, :floor, time)
+    <= @level_after(edits, time)
+    <= @limit_after(edits, :ceiling, time)
 }
 
 pub spec fn Plan.accepts(self, edits: [Edit<K>]) -> Bool {
-  @keys_are_right(edits) and every time: Int { @limits.allows(@level_after(edits, time)) }
+  @is_well_formed(edits) and every time: Int { @holds_after(edits, time) }
 }
 
-// The refusal names the first edit that misuses a key, or else the first time that breaks a limit.
+// The refusal names the first edit that's misused, or else the first time that breaks a limit.
 pub spec fn Plan.explains(self, edits: [Edit<K>], refusal: Refusal<K>) -> Bool {
-  match refusal {
-    :duplicate_key(key) | :unknown_key(key) => any index, step in edits {
-      @keys_are_right(edits[..index])
-        and step.key() == key
-        and (step is :add(_, _, _)) == (refusal is :duplicate_key(_))
-        and (@entry_after(edits[..index], key) is none) == (refusal is :unknown_key(_))
+  if breach_of(refusal) is some((side, breach)) {
+    @is_well_formed(edits) and @is_first_breach(edits, side, breach)
+  } else {
+    any index, step in edits {
+      @is_well_formed(edits[..index]) and @misuse(edits[..index], step) == refusal
     }
-    :below_floor(breach) => breach.level < breach.limit
-      and breach.limit == @limits.floor
-      and @is_first_breach(edits, breach)
-    :above_ceiling(breach) => breach.level > breach.limit
-      and breach.limit == @limits.ceiling
-      and @is_first_breach(edits, breach)
   }
 }
 
-spec fn Plan.is_first_breach(self, edits: [Edit<K>], breach: Breach) -> Bool {
-  @keys_are_right(edits) and breach.level == @level_after(edits, breach.time) and every time: Int {
-    if time < breach.time { @limits.allows(@level_after(edits, time)) }
-  }
+spec fn Plan.is_first_breach(self, edits: [Edit<K>], side: Side, breach: Breach) -> Bool {
+  floor = @limit_after(edits, :floor, breach.time)
+  ceiling = @limit_after(edits, :ceiling, breach.time)
+  breach.level == @level_after(edits, breach.time)
+    and is_broken(side, breach, floor, ceiling)
+    and every time: Int {
+      if time < breach.time { @holds_after(edits, time) }
+    }
 }
 
-// The refusal's breach, if its level is past the limit that it names.
-spec fn Plan.breach_of(self, refusal: Refusal<K>) -> Breach? {
+// The limit that a refusal names, and its breach.
+spec fn breach_of<K: Key + Ordered + Copy + Owned>(refusal: Refusal<K>) -> (Side, Breach)? {
   match refusal {
-    :below_floor(breach) if breach.level < breach.limit and breach.limit == @limits.floor => breach
-    :above_ceiling(breach) if breach.level > breach.limit and breach.limit == @limits.ceiling =>
-      breach
+    :below_floor(breach) => (:floor, breach)
+    :above_ceiling(breach) => (:ceiling, breach)
     else => none
+  }
+}
+
+// The breach has the value of that limit, and a level past it. If it's past both, it's the floor's.
+spec fn is_broken(side: Side, breach: Breach, floor: Int, ceiling: Int) -> Bool {
+  match side {
+    :floor => breach.limit == floor and breach.level < floor
+    :ceiling => breach.limit == ceiling and breach.level > ceiling and breach.level >= floor
+  }
+}
+
+spec fn Plan.level_with(self, draft: Draft<K>, time: Int) -> Int {
+  @level(time) + @ledger.moved_by_draft(draft, time)
+}
+
+spec fn Plan.limit_with(self, settings: [Setting], side: Side, time: Int) -> Int {
+  @limit(side, time) + @ledger.moved_by_settings(settings, side, time)
+}
+
+spec fn Plan.holds_with(self, draft: Draft<K>, settings: [Setting], time: Int) -> Bool {
+  @limit_with(settings, :floor, time)
+    <= @level_with(draft, time)
+    <= @limit_with(settings, :ceiling, time)
+}
+
+// Making the settings would leave the limits that the edits call for.
+spec fn Plan.are_settings_of(self, edits: [Edit<K>], settings: [Setting]) -> Bool {
+  every side: Side, time: Int {
+    @limit_after(edits, side, time) == @limit_with(settings, side, time)
+  }
+}
+
+// Each setting would make its limit an Int.
+spec fn Plan.are_possible(self, settings: [Setting]) -> Bool {
+  every setting in settings {
+    Int.min_value() <= @first_limit(setting.side) + setting.total <= Int.max_value()
   }
 }
 
@@ -109,8 +225,5 @@ spec fn Plan.is_draft_of(self, edits: [Edit<K>], draft: Draft<K>) -> Bool {
   (every key: K {
     @entry_after(edits, key)
       == if @ledger.get_after(draft, key) is some(dated) { dated.with_key(key) } else { none }
-  })
-    and every time: Int {
-      @level_after(edits, time) == @level(time) + @ledger.moved_by_draft(draft, time)
-    }
+  }) and every time: Int { @level_after(edits, time) == @level_with(draft, time) }
 }

@@ -1,6 +1,7 @@
-// Compares a Plan with a plain list of entries, written from SPEC.md, that tries each time in turn.
+// Compares a Plan with a plain list of entries and settings, written from the rules, that tries
+// each time in turn.
 
-import levels { Amount, Breach, Edit, Entry, Limits, Plan, Refusal }
+import levels { Amount, Breach, Edit, Entry, Limits, Plan, Refusal, Stretch }
 import random
 
 const last_day = 7
@@ -11,21 +12,25 @@ type Day = Int where 0 <= it <= last_day
 type Small = Int where -6 <= it <= 6
 type Margin = Int where 0 <= it <= 12
 
-// A pick stands for one of the keys that are in use.
+// A pick stands for one of the keys that are in use. A setting has two times, which may be
+// backward.
 type Step =
   | add(Name, Day, Small)
   | remove(Name)
   | reschedule(Name, Day)
   | remove_pick(Name)
   | reschedule_pick(Name, Day)
+  | set_floor(Day, Day, Day)
+  | set_ceiling(Day, Day, Day)
 
-// The times and changes that the Days and Smalls in some steps stand for.
-data Scale { times: List<Int>, changes: List<Amount> }
+// The times, changes and limits that the Days and Smalls in some steps stand for.
+data Scale { times: List<Int>, changes: List<Amount>, limits: List<Int> }
 
 fn small_scale() -> Scale {
   Scale {
     times: List.filled_by(last_day + 1, day => Int(day)),
     changes: List.filled_by(13, index => Amount(index - 6)),
+    limits: [-14, -8, -3, -1, 0, 3, 8, 14],
   }
 }
 
@@ -36,7 +41,11 @@ const edges: List<Int> = [least, least + 1, -1, 0, 1, most - 2, most - 1, most]
 // Each change but the two largest takes a level from one of the edges to another.
 fn extreme_scale() -> Scale {
   gains: List<Amount> = [1, (1 << 63) - 1, 1 << 63, (1 << 64) - 2, (1 << 64) - 1, 1 << 64]
-  Scale { times: edges, changes: gains.reversed().map(gain => Amount(-gain)) + [0] + gains }
+  Scale {
+    times: edges,
+    changes: gains.reversed().map(gain => Amount(-gain)) + [0] + gains,
+    limits: edges,
+  }
 }
 
 fn Scale.change(self, small: Small) -> Amount { @changes[small + 6] }
@@ -49,7 +58,38 @@ fn Scale.times_to_try(self) -> List<Int> {
   times
 }
 
-data Model { limits: Limits, opening: Int, times: List<Int>, entries: List<Entry<Int>> = [] }
+data Setting { first: Int, last: Int, value: Int }
+
+data Model {
+  limits: Limits,
+  opening: Int,
+  times: List<Int>,
+  entries: List<Entry<Int>> = [],
+  floors: List<Setting> = [],
+  ceilings: List<Setting> = [],
+}
+
+fn Model.limits_at(self, day: Int) -> Limits {
+  Limits {
+    floor: @floors.last_where(set => set.first <= day <= set.last)?.value else @limits.floor,
+    ceiling: @ceilings.last_where(set => set.first <= day <= set.last)?.value else @limits.ceiling,
+  }
+}
+
+fn Model.limits_between(self, from: Int, to: Int) -> List<Stretch> {
+  var stretches = List<Stretch>()
+  for time in @times.filter(time => from <= time <= to) {
+    Limits { floor, ceiling } = @limits_at(time)
+    if edit stretches.last() is some(before) {
+      if before.floor == floor and before.ceiling == ceiling { continue }
+      before.last = time - 1
+    }
+
+    stretches.push(Stretch { first: time, last: to, floor, ceiling })
+  }
+
+  stretches
+}
 
 fn Model.level_at(self, day: Int) -> i128 {
   @opening + @entries.filter(entry => entry.time <= day).sum(entry => entry.change)
@@ -72,17 +112,23 @@ fn Model.apply(edit self, edits: [Edit<Int>]) -> Refusal<Int>? {
         at = next.entries.find_where(entry => entry.key == key) else return :unknown_key(key)
         next.entries[at].time = time
       }
+      :set_floor(first, last, value) => {
+        if first > last { return :backward_times(first, last) }
+        next.floors.push(Setting { first, last, value })
+      }
+      :set_ceiling(first, last, value) => {
+        if first > last { return :backward_times(first, last) }
+        next.ceilings.push(Setting { first, last, value })
+      }
     }
   }
 
   for time in @times {
     level = next.level_at(time)
-    if level < @limits.floor {
-      return :below_floor(Breach { time, level, limit: @limits.floor })
-    }
-
-    if level > @limits.ceiling {
-      return :above_ceiling(Breach { time, level, limit: @limits.ceiling })
+    Limits { floor, ceiling } = next.limits_at(time)
+    if level < floor { return :below_floor(Breach { time, level, limit: floor }) }
+    if level > ceiling {
+      return :above_ceiling(Breach { time, level, limit: ceiling })
     }
   }
 
@@ -102,6 +148,10 @@ fn Model.edit_for(self, step: Step, scale: Scale) -> Edit<Int> {
     :reschedule(key, day) => :reschedule(key, scale.times[day])
     :remove_pick(pick) => :remove(@picked(pick))
     :reschedule_pick(pick, day) => :reschedule(@picked(pick), scale.times[day])
+    :set_floor(first, last, pick) =>
+      :set_floor(scale.times[first], scale.times[last], scale.limits[pick])
+    :set_ceiling(first, last, pick) =>
+      :set_ceiling(scale.times[first], scale.times[last], scale.limits[pick])
   }
 }
 
@@ -116,6 +166,8 @@ fn refusal_of(edit plan: Plan<Int>, edits: [Edit<Int>]) -> Refusal<Int>? {
       [:add(key, time, change)] => plan.add(key, time, change)
       [:remove(key)] => plan.remove(key)
       [:reschedule(key, time)] => plan.reschedule(key, time)
+      [:set_floor(first, last, value)] => plan.set_floor(first, last, value)
+      [:set_ceiling(first, last, value)] => plan.set_ceiling(first, last, value)
       else => plan.apply(edits)
     }
   } catch refusal {
@@ -132,6 +184,7 @@ fn forecast_of(plan: Plan<Int>, edits: [Edit<Int>]) -> Refusal<Int>? {
 
 fn expect_same(plan: Plan<Int>, model: Model, change: Amount) {
   in_order = model.entries.sorted_by(entry => (entry.time, entry.key))
+  expect plan.limits == model.limits
   expect plan.size() == model.entries.size
   expect plan.entries() == in_order
   expect model.entries.all(entry => plan.get(entry.key) == entry)
@@ -139,8 +192,10 @@ fn expect_same(plan: Plan<Int>, model: Model, change: Amount) {
   var earliest: Int? = none
   for day in reverse model.times {
     expect plan.level_at(day) == model.level_at(day)
+    expect plan.limits_at(day) == model.limits_at(day)
     for to in model.times {
       expect plan.entries_between(day, to) == in_order.filter(entry => day <= entry.time <= to)
+      expect plan.limits_between(day, to) == model.limits_between(day, to)
     }
 
     withdrawal = plan.largest_withdrawal(day)
@@ -155,8 +210,15 @@ fn expect_same(plan: Plan<Int>, model: Model, change: Amount) {
 
 // Saves a plan and loads it again, as README.md says to.
 fn reloaded(plan: Plan<Int>) -> Plan<Int> {
+  stretches = plan.limits_between(least, most)
+  var edits = plan.entries().map(entry => Edit<Int>.add(entry.key, entry.time, entry.change))
+  for stretch in stretches {
+    edits.push(:set_floor(stretch.first, stretch.last, stretch.floor))
+    edits.push(:set_ceiling(stretch.first, stretch.last, stretch.ceiling))
+  }
+
   var loaded = Plan<Int>.new(plan.limits, plan.opening)
-  loaded.apply(plan.entries().map(entry => Edit<Int>.add(entry.key, entry.time, entry.change)))
+  loaded.apply(edits)
   loaded
 }
 
@@ -207,10 +269,11 @@ test "they agree for any limits, times and changes" (
   numbers: [Int; 3],
   times: [Int; 8],
   changes: [Amount; 13],
+  limits: [Int; 8],
   steps: Steps,
 ) {
   levels = numbers.sorted()
-  scale = Scale { times: copy times[..], changes: copy changes[..] }
+  scale = Scale { times: copy times[..], changes: copy changes[..], limits: copy limits[..] }
   expect_agreement(Limits { floor: levels[0], ceiling: levels[2] }, levels[1], scale, steps)
 }
 
