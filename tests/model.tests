@@ -3,6 +3,7 @@
 
 import levels { Amount, Breach, Edit, Entry, Limits, Plan, Refusal, Stretch }
 import random
+import ./saving { reloaded }
 
 const last_day = 7
 
@@ -208,20 +209,6 @@ fn expect_same(plan: Plan<Int>, model: Model, change: Amount) {
   }
 }
 
-// Saves a plan and loads it again, as README.md says to.
-fn reloaded(plan: Plan<Int>) -> Plan<Int> {
-  stretches = plan.limits_between(least, most)
-  var edits = plan.entries().map(entry => Edit<Int>.add(entry.key, entry.time, entry.change))
-  for stretch in stretches {
-    edits.push(:set_floor(stretch.first, stretch.last, stretch.floor))
-    edits.push(:set_ceiling(stretch.first, stretch.last, stretch.ceiling))
-  }
-
-  var loaded = Plan<Int>.new(plan.limits, plan.opening)
-  loaded.apply(edits)
-  loaded
-}
-
 // Most batches are short, since a long random one nearly always misuses a key.
 type BatchSize = Int where 1 <= it <= 4
 
@@ -331,5 +318,34 @@ test "a long run at the ends of every range agrees with a plain list" {
   }
 
   expect plan.size() > 200
+  expect_same(reloaded(plan), model, 1)
+}
+
+// Settings here are mostly short and close to the level, so that many stretches build up and they
+// all matter. A few are long, and replace many at once.
+test "a long run with many stretches agrees with a plain list" {
+  set_time_limit(120s)
+  limits = Limits { floor: -15, ceiling: 20 }
+  var plan = Plan<Int>.new(limits), rng = random.new(1)
+  var model = Model { limits, opening: 0, times: List.filled_by(50, day => day - 1) }
+  for round in 0..500 {
+    var batch = List<Edit<Int>>()
+    for _ in 0..=rng.below(4) {
+      (key, day) = (rng.below(40), rng.below(48))
+      last = min(day + rng.below(if rng.below(10) == 0 { 30 } else { 3 }), 47)
+      batch.push(match rng.below(4) {
+        0 => :set_floor(day, last, plan.level_at(day) + 1 - rng.below(25))
+        1 => :set_ceiling(day, last, plan.level_at(day) - 1 + rng.below(25))
+        _ if plan.get(key) is none => :add(key, day, rng.below(9) - 4)
+        2 => :remove(key)
+        else => :reschedule(key, day)
+      })
+    }
+
+    expect refusal_of(edit plan, batch) == model.apply(batch)
+    if round % 100 == 99 { expect_same(plan, model, rng.below(13) - 6) }
+  }
+
+  expect plan.size() > 15 and plan.limits_between(0, 47).size > 25
   expect_same(reloaded(plan), model, 1)
 }
