@@ -1,12 +1,14 @@
 // Times each call on a small plan and on one that's 256 times as large, and fails if it has slowed
 // down by far more than O(log n) allows. These plans touch their limits, as most real ones do.
-// Then it does the same for each edit of a small batch and of a large one.
+// Then it does the same for plans with few and many stretches, and for each edit of a small batch
+// and of a large one.
 
 import levels { Edit, Limits, Plan }
 import random
 
 const small_size = 256
 const large_size = 65_536
+const many_stretches = 100_000
 
 // A call takes two to six times as long on the large plan. A scan would take 256 times as long.
 const max_slowdown = 32
@@ -88,6 +90,98 @@ fn Call.quickest(self, edit plan: Plan<Int>) -> Duration {
   quickest
 }
 
+// The level climbs by one at each time from 0 to size - 1. For as long again it has no entries, but
+// a new stretch at each time, where the floor and the ceiling take turns to touch it.
+fn plan_with_stretches(size: Int) -> Plan<Int> {
+  var plan = Plan<Int>.new(Limits { floor: 0, ceiling: size + 9 })
+  for time in 0..size { plan.add(time, time, 1) }
+  for time in size..2 * size by 2 {
+    plan.set_floor(time, time, size)
+    plan.set_ceiling(time + 1, time + 1, size)
+  }
+
+  plan
+}
+
+type StretchCall =
+  | edits
+  | refusal
+  | searches
+  | reads
+  | short_listings
+  | short_setting
+  | setting_over_entries
+
+// Makes the call, and returns whether its answer was right. It leaves the plan as it was.
+fn StretchCall.make(self, edit plan: Plan<Int>) -> Bool {
+  size = Int(plan.size())
+  (middle, end) = (size + size / 2, 2 * size)
+  match self {
+    :edits => {
+      plan.add(-1, middle, 0)
+      plan.reschedule(-1, 0)
+      plan.remove(-1)
+      plan.get(-1) is none
+    }
+    :refusal => {
+      plan.add(-1, middle, 1) catch :above_ceiling(breach) { return breach.time == middle + 1 }
+      false
+    }
+    :searches => plan.largest_withdrawal(0) == 0
+      and plan.largest_deposit(middle) == 0
+      and plan.earliest_fit(0, 0) == 0
+      and plan.earliest_fit(1, 0) == end
+    :reads => plan.limits_at(middle).floor == plan.level_at(middle)
+    :short_listings => plan.entries_between(size - 1, end).size == 1
+      and plan.limits_between(0, size).size == 2
+      and plan.limits_between(middle, middle + 2).size == 3
+    :short_setting => {
+      plan.set_floor(middle, middle, 0)
+      plan.set_floor(middle, middle, size)
+      plan.limits_at(middle).floor == size
+    }
+    :setting_over_entries => {
+      plan.set_floor(0, size - 1, 1)
+      plan.set_floor(0, size - 1, 0)
+      plan.limits_at(0).floor == 0
+    }
+  }
+}
+
+fn StretchCall.quickest(self, edit plan: Plan<Int>) -> Duration {
+  var quickest = 24h
+  for _ in 0..9 {
+    start = Clock.monotonic()
+    for _ in 0..600 {
+      if not @make(edit plan) { panic("wrong answer from {@name} among stretches") }
+    }
+
+    quickest = min(quickest, Clock.monotonic() - start)
+  }
+
+  quickest
+}
+
+// The quickest time for a batch of settings that each lie inside the one before, and then a batch
+// of settings that each cover all of those. Small batches are repeated, to make as many edits.
+fn quickest_overlapping(size: Int) -> Duration {
+  nested = List.filled_by(size, depth => Edit<Int>.set_floor(depth, 2 * size - depth, -depth))
+  covering = List.filled(size, Edit<Int>.set_floor(0, 2 * size, 0))
+
+  var plan = Plan<Int>.new(Limits { floor: 0, ceiling: 0 }), quickest = 24h
+  for _ in 0..3 {
+    start = Clock.monotonic()
+    for _ in 0..large_size / size {
+      plan.apply(nested)
+      plan.apply(covering)
+    }
+
+    quickest = min(quickest, Clock.monotonic() - start)
+  }
+
+  quickest
+}
+
 // The order of a batch's times. Each way to sort them is slow for a different one.
 type Order = rising | falling | shuffled | tied
 
@@ -144,6 +238,17 @@ fn main() {
       compare("{shape.name}, {call.name}", call.quickest(edit small), call.quickest(edit large))
     }
   }
+
+  var few = plan_with_stretches(small_size), many = plan_with_stretches(many_stretches)
+  for call in StretchCall.all {
+    compare("stretches, {call.name}", call.quickest(edit few), call.quickest(edit many))
+  }
+
+  compare(
+    "overlapping settings",
+    quickest_overlapping(small_size),
+    quickest_overlapping(large_size),
+  )
 
   for order in Order.all {
     (small, large) = (order.quickest(small_size), order.quickest(large_size))

@@ -1,5 +1,6 @@
 // Runs every call on a large plan, checks the answers, and prints how long each call takes. A call
-// that scanned the entries would keep this from finishing. An argument sets the number of entries.
+// that scanned the entries would keep this from finishing. An argument sets the number of entries,
+// and of stretches.
 
 import levels { Edit, Limits, Plan }
 import random
@@ -43,6 +44,39 @@ fn run(size: Int, times: Int) {
   confirm(plan.size() == 0 and plan.largest_withdrawal(0) == 500_000, "the emptied plan")
 }
 
+fn run_with_stretches(size: Int) {
+  Console.print("{size} entries among {size} stretches")
+  (least, most) = (Int.min_value(), Int.max_value())
+  var plan = Plan<Int>.new(limits, 500_000), rng = random.new(1)
+  timed("  set_floor", size, day => plan.set_floor(day, day, 1000 + day % 7))
+  timed("  set_ceiling", size, day => plan.set_ceiling(day, day, 900_000 + day % 5))
+  timed("  add", size, key => plan.add(key, rng.below(size), rng.below(21) - 10))
+  timed("  limits_at", size, _ => confirm(plan.limits_at(rng.below(size)).floor >= 1000, "floor"))
+  timed("  largest_withdrawal, then earliest_fit", size, _ => {
+    time = rng.below(size)
+    confirm(plan.earliest_fit(-plan.largest_withdrawal(time) - 1, time) != time, "one more fits")
+  })
+
+  start = Clock.monotonic()
+  stretches = plan.limits_between(least, most)
+  var edits = plan.entries().map(entry => Edit<Int>.add(entry.key, entry.time, entry.change))
+  for stretch in stretches {
+    edits.push(:set_floor(stretch.first, stretch.last, stretch.floor))
+    edits.push(:set_ceiling(stretch.first, stretch.last, stretch.ceiling))
+  }
+
+  var loaded = Plan<Int>.new(limits, 500_000)
+  loaded.apply(edits)
+  Console.print("  saving and loading: {Clock.monotonic() - start}")
+  confirm(stretches.size == size + 2, "the number of stretches")
+  confirm(loaded.limits_between(least, most) == stretches, "the loaded limits")
+
+  clearing = Clock.monotonic()
+  plan.apply([:set_floor(least, most, 1), :set_ceiling(least, most, 999_999)])
+  Console.print("  setting both limits for all time: {Clock.monotonic() - clearing}")
+  confirm(plan.limits_between(least, most).size == 1, "the limits that replaced them all")
+}
+
 fn main() {
   size = match Env.args() {
     [text] => text.to_int() else panic("the argument is a number of entries")
@@ -51,4 +85,5 @@ fn main() {
 
   run(size, size)
   run(size, 3)
+  run_with_stretches(size)
 }
