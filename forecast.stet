@@ -24,6 +24,7 @@ pub fn first_breach<K: Ordered + Copy + Owned>(
     (every track: Track {
       totals.get(track) == tree.sum_at(track, time) + moved_by(old shifts, track, time)
     })
+      and totals.is_within(1 << 123)
       and not allowed.contains(totals.reach())
       and holds_until(tree, allowed, old shifts, time - 1)
   } else {

@@ -235,7 +235,7 @@ pub spec fn Setting.covers(self, side: Side, time: Int) -> Bool {
 
 // The last of the settings to cover a limit at a time.
 pub spec fn latest(settings: [Setting], side: Side, time: Int) -> Setting? {
-  claim if result is some(setting) { settings.has(setting) }
+  claim if result is some(setting) { settings.has(setting) and setting.side == side }
 
   last = try settings.last()
   if last.covers(side, time) { last } else { latest(settings[..settings.size - 1], side, time) }
@@ -251,8 +251,10 @@ spec fn is_in_one_step(from: Int, to: Int) -> Bool { -max_change <= to - from <=
 // So is every step that the settings could leave.
 pub spec fn Ledger.can_take(self, settings: [Setting]) -> Bool {
   every setting in settings {
-    (every side: Side, time: Int { is_in_one_step(@limit(side, time), setting.total) })
-      and every other in settings { is_in_one_step(other.total, setting.total) }
+    (every time: Int { is_in_one_step(@limit(setting.side, time), setting.total) })
+      and every other in settings {
+        other.side != setting.side or is_in_one_step(other.total, setting.total)
+      }
   }
 }
 

@@ -362,8 +362,12 @@ pub fn Plan.apply(edit self, edits: [Edit<K>]) fails Refusal<K> {
   settings = @settings_in(edits)
   proof fits_max_visits(@ledger.size(), draft.size, edits.size)
   @check_limits(draft, settings)
+  proof leaves_possible_limits(self, settings)
   @ledger.commit(draft)
   @ledger.set_limits(settings)
+  prove every side: Side, time: Int {
+    @limit(side, time) == (old self).limit_with(settings, side, time)
+  }
 }
 
 // Fails exactly as `apply` would, but never changes the plan.
@@ -460,6 +464,11 @@ fn Plan.check_limits(self, draft: Draft<K>, settings: [Setting]) fails Refusal<K
   var shifts = @ledger.shifts(draft)
   add_shifts(@ledger, settings, edit shifts)
   (time, totals) = forecast.first_breach(@ledger.by_time, @allowed_totals(), shifts) else return
+  proof leaves_possible_limits(self, settings)
+  prove @opening + totals.get(:level) == @level_with(draft, time)
+  prove @limits.floor + totals.get(:limit(:floor)) == @limit_with(settings, :floor, time)
+  prove @limits.ceiling + totals.get(:limit(:ceiling)) == @limit_with(settings, :ceiling, time)
+
   level = @opening + totals.level
   floor = Int(@limits.floor + totals.floor)
   if level < floor { fail :below_floor(Breach { time, level, limit: floor }) }

@@ -2,7 +2,8 @@
 // here for its proofs, and users can't import it. Its keys are Texts, so that the package is proved
 // for those as well as for Ints.
 
-import ./levels { Amount, Edit, Entry, Limits, Plan }
+import ./levels { Amount, Edit, Entry, Limits, Plan, Stretch }
+import ./tracks { Side }
 
 fn is_accepted(plan: Plan<Text>, key: Text, time: Int, change: Amount) -> Bool {
   var trial = copy plan
@@ -55,12 +56,15 @@ pub fn no_batch_breaks_a_limit(
   in_force.floor <= plan.level_at(time) <= in_force.ceiling
 }
 
-// A new plan has nothing in it, and stays at its opening level.
+// A new plan has nothing in it, and stays at its opening level and limits.
 pub fn a_new_plan_is_empty(limits: Limits, opening: Int, time: Int) -> Bool {
   claim if succeeds { result }
 
   plan = Plan<Text>.new(limits, opening)
-  plan.size() == 0 and plan.entries().is_empty() and plan.level_at(time) == opening
+  plan.size() == 0
+    and plan.entries().is_empty()
+    and plan.level_at(time) == opening
+    and plan.limits_at(time) == limits
 }
 
 // An entry counts once, from its own time on, and never earlier.
@@ -99,16 +103,134 @@ pub fn a_move_can_be_undone(edit plan: Plan<Text>, key: Text, time: Int) -> Bool
   plan.get(key) == before and plan.entries().has(before)
 }
 
-// README.md's way to save and load a plan always works, and gives the same entries and levels.
+// A floor changes only the floor, and only at its own times. A refused one changes nothing.
+pub fn a_floor_changes_nothing_else(
+  edit plan: Plan<Text>,
+  first: Int,
+  last: Int,
+  floor: Int,
+  time: Int,
+) -> Bool {
+  claim result
+
+  (level, limits) = (plan.level_at(time), plan.limits_at(time))
+  var expected = if first <= time <= last { Limits { ..limits, floor } } else { limits }
+  plan.set_floor(first, last, floor) catch _ { expected = limits }
+  plan.limits_at(time) == expected and plan.level_at(time) == level
+}
+
+pub fn a_ceiling_changes_nothing_else(
+  edit plan: Plan<Text>,
+  first: Int,
+  last: Int,
+  ceiling: Int,
+  time: Int,
+) -> Bool {
+  claim result
+
+  (level, limits) = (plan.level_at(time), plan.limits_at(time))
+  var expected = if first <= time <= last { Limits { ..limits, ceiling } } else { limits }
+  plan.set_ceiling(first, last, ceiling) catch _ { expected = limits }
+  plan.limits_at(time) == expected and plan.level_at(time) == level
+}
+
+// Holding back a reserve never makes room for more, as a dummy entry would.
+pub fn a_reserve_lets_no_more_in(
+  edit plan: Plan<Text>,
+  first: Int,
+  last: Int,
+  floor: Int,
+  time: Int,
+) -> Bool {
+  claim if succeeds { result }
+
+  before = plan.largest_deposit(time)
+  plan.set_floor(first, last, floor)
+  plan.largest_deposit(time) == before
+}
+
+// README.md's way to save and load a plan always works, and gives the same entries, levels and
+// limits.
 pub fn a_saved_plan_loads(plan: Plan<Text>, key: Text, time: Int) -> Bool {
   claim succeeds and result
 
   entries = plan.entries()
-  edits = entries.map(entry => Edit<Text>.add(entry.key, entry.time, entry.change))
+  stretches = plan.limits_between(Int.min_value(), Int.max_value())
+  var edits = entries.map(entry => Edit<Text>.add(entry.key, entry.time, entry.change))
   var loaded = Plan<Text>.new(plan.limits, plan.opening)
   proof adds_each_entry(loaded, entries, edits)
+  push_settings(plan, loaded, stretches, edit edits)
   loaded.apply(edits)
-  loaded.get(key) == plan.get(key) and loaded.level_at(time) == plan.level_at(time)
+  loaded.get(key) == plan.get(key)
+    and loaded.level_at(time) == plan.level_at(time)
+    and loaded.limits_at(time) == plan.limits_at(time)
+}
+
+fn push_settings(
+  plan: Plan<Text>,
+  empty: Plan<Text>,
+  stretches: [Stretch],
+  edit edits: List<Edit<Text>>,
+) {
+  proved require plan.lists_limits(stretches, Int.min_value(), Int.max_value())
+  proved require gives_entries(empty, edits, plan)
+  claim gives_entries(empty, edits, plan), gives_limits(empty, edits, plan, Int.max_value())
+
+  for index, stretch in stretches {
+    invariant gives_entries(empty, edits, plan)
+    invariant if index > 0 { gives_limits(empty, edits, plan, stretches[index - 1].last) }
+
+    prove plan.is_in_force(stretch)
+    prove stretch.first == if index > 0 { stretches[index - 1].last + 1 } else { Int.min_value() }
+    proof one_more_setting(
+      empty,
+      edits,
+      plan,
+      :set_floor(stretch.first, stretch.last, stretch.floor),
+    )
+    edits.push(:set_floor(stretch.first, stretch.last, stretch.floor))
+    proof one_more_setting(
+      empty,
+      edits,
+      plan,
+      :set_ceiling(stretch.first, stretch.last, stretch.ceiling),
+    )
+    edits.push(:set_ceiling(stretch.first, stretch.last, stretch.ceiling))
+  }
+}
+
+// The edits would give an empty plan the entries and levels of the saved one.
+spec fn gives_entries(empty: Plan<Text>, edits: [Edit<Text>], saved: Plan<Text>) -> Bool {
+  empty.is_well_formed(edits)
+    and (every key: Text { empty.entry_after(edits, key) == saved.get(key) })
+    and every time: Int { empty.level_after(edits, time) == saved.level(time) }
+}
+
+// They would give it the same limits too, up to and including a time.
+spec fn gives_limits(
+  empty: Plan<Text>,
+  edits: [Edit<Text>],
+  saved: Plan<Text>,
+  until: Int,
+) -> Bool {
+  every side: Side, time: Int {
+    if time <= until {
+      empty.limit_after(edits, side, time) == saved.limit(side, time)
+    }
+  }
+}
+
+proof fn one_more_setting(
+  empty: Plan<Text>,
+  edits: [Edit<Text>],
+  saved: Plan<Text>,
+  step: Edit<Text>,
+) {
+  require gives_entries(empty, edits, saved)
+  require step is :set_floor(first, last, _) | :set_ceiling(first, last, _) and first <= last
+  claim gives_entries(empty, edits + [step], saved)
+
+  prove every index in 0..=edits.size { (edits + [step])[..index] == edits[..index] }
 }
 
 // What a batch of additions, each with a key of its own, would leave in an empty plan.

@@ -8,7 +8,7 @@ pub spec fn Limits.allows(self, level: Int) -> Bool { @floor <= level <= @ceilin
 pub spec fn Plan.level(self, time: Int) -> Int { @opening + @ledger.sum_at(time) }
 
 // The floor or the ceiling that's in force at a time.
-spec fn Plan.limit(self, side: Side, time: Int) -> Int {
+internal spec fn Plan.limit(self, side: Side, time: Int) -> Int {
   @first_limit(side) + @ledger.limit(side, time)
 }
 
@@ -118,7 +118,7 @@ pub spec fn Plan.level_after(self, edits: [Edit<K>], time: Int) -> Int {
 }
 
 // The limit that a time would have after some edits, which is that of the last setting to cover it.
-spec fn Plan.limit_after(self, edits: [Edit<K>], side: Side, time: Int) -> Int {
+internal spec fn Plan.limit_after(self, edits: [Edit<K>], side: Side, time: Int) -> Int {
   step = edits.last() else return @limit(side, time)
   match step {
     :set_floor(first, last, floor) if side is :floor and first <= time <= last => floor

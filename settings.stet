@@ -75,6 +75,7 @@ fn add_side<K: Key + Ordered + Copy + Owned>(
     winner = Int(winners.limit_at(side, first))
     if winner > 0 {
       last = min(last, ledger.end_of_stretch(side, first))
+      prove settings.has(settings[winner - 1]) and settings[winner - 1].side == side
       amount = settings[winner - 1].total - ledger.limit_at(side, first)
       shift_between(:limit(side), first, last, amount, edit shifts)
     }

@@ -1,4 +1,4 @@
-// A lemma about the work that an edit does.
+// Lemmas about the work that an edit does, and the limits that it leaves.
 
 part of levels
 
@@ -10,4 +10,15 @@ proof fn fits_max_visits(size: Int, drafted: Int, edit_count: Int) {
 
   tree.bit_length_grows(size, size + edit_count)
   tree.bit_length_grows(size + drafted, size + edit_count)
+}
+
+// Each limit that the settings leave is either one of theirs or one that the plan had.
+proof fn leaves_possible_limits<K: Key + Ordered + Copy + Owned>(
+  plan: Plan<K>,
+  settings: [Setting],
+) {
+  require plan.are_possible(settings)
+  claim every side: Side, time: Int {
+    Int.min_value() <= plan.limit_with(settings, side, time) <= Int.max_value()
+  }
 }
