@@ -82,6 +82,16 @@ pub fn an_addition_can_be_undone(edit plan: Plan<Text>, entry: Entry<Text>, time
 
   before = plan.level_at(time)
   plan.add(entry.key, entry.time, entry.change) catch _ { return true }
+
+  // Removing it restores each level, and leaves each limit.
+  prove every at: Int {
+    plan.level_after([:remove(entry.key)], at) == (old plan).level(at)
+  }
+
+  prove every side: Side, at: Int {
+    plan.limit_after([:remove(entry.key)], side, at) == (old plan).limit(side, at)
+  }
+
   plan.remove(entry.key)
   plan.level_at(time) == before
 }
