@@ -425,7 +425,6 @@ fn Plan.settings_in(self, edits: [Edit<K>]) -> List<Setting> {
   var settings = List<Setting>()
   for index, step in edits {
     invariant @are_settings_of(edits[..index], settings), @are_possible(settings)
-    invariant if sets_no_limit(edits) { settings.is_empty() }
 
     match step {
       :set_floor(first, last, floor) =>

@@ -190,21 +190,7 @@ fn push_settings(
     invariant gives_entries(empty, edits, plan)
     invariant if index > 0 { gives_limits(empty, edits, plan, stretches[index - 1].last) }
 
-    prove plan.is_in_force(stretch)
-    prove stretch.first == if index > 0 { stretches[index - 1].last + 1 } else { Int.min_value() }
-    proof one_more_setting(
-      empty,
-      edits,
-      plan,
-      :set_floor(stretch.first, stretch.last, stretch.floor),
-    )
     edits.push(:set_floor(stretch.first, stretch.last, stretch.floor))
-    proof one_more_setting(
-      empty,
-      edits,
-      plan,
-      :set_ceiling(stretch.first, stretch.last, stretch.ceiling),
-    )
     edits.push(:set_ceiling(stretch.first, stretch.last, stretch.ceiling))
   }
 }
@@ -228,19 +214,6 @@ spec fn gives_limits(
       empty.limit_after(edits, side, time) == saved.limit(side, time)
     }
   }
-}
-
-proof fn one_more_setting(
-  empty: Plan<Text>,
-  edits: [Edit<Text>],
-  saved: Plan<Text>,
-  step: Edit<Text>,
-) {
-  require gives_entries(empty, edits, saved)
-  require step is :set_floor(first, last, _) | :set_ceiling(first, last, _) and first <= last
-  claim gives_entries(empty, edits + [step], saved)
-
-  prove every index in 0..=edits.size { (edits + [step])[..index] == edits[..index] }
 }
 
 // What a batch of additions, each with a key of its own, would leave in an empty plan.

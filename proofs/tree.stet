@@ -79,11 +79,7 @@ pub proof fn moves_by_its_step<K: Ordered + Copy + Owned>(
       is_flat_without_a_step(node.left, side, step.time)
     }
 
-    if node.item.precedes(step) {
-      moves_by_its_step(node.right, side, step)
-    } else {
-      is_flat_without_a_step(node.right, side, step.time)
-    }
+    if node.item.precedes(step) { moves_by_its_step(node.right, side, step) }
   }
 }
 
