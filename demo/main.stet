@@ -1,4 +1,4 @@
-// Plans a month for a water tank that holds 1,000 liters and has to keep 100 in reserve.
+// Plans for a water tank that holds 1,000 liters and usually has to keep 100 in reserve.
 
 import levels { Limits, Plan }
 
@@ -30,4 +30,11 @@ fn main() {
   tank.apply([:reschedule("tanker", 25), :reschedule("pond", 25)])
   Console.print("With both put off:")
   print_plan(tank)
+
+  // The dry season calls for a larger reserve, and so for another delivery.
+  tank.set_floor(30, 90, 500) catch refusal { Console.print("No reserve yet: {refusal}") }
+  tank.apply([:set_floor(30, 90, 500), :add("second tanker", 30, 700)])
+  for stretch in tank.limits_between(1, 120) {
+    Console.print("  days {stretch.first} to {stretch.last}: keep {stretch.floor}")
+  }
 }

@@ -17,6 +17,10 @@ test "the demo finds room for the pond" {
       day 25: pond -300, level 650
       day 25: tanker 700, level 650
       day 28: barley -500, level 150
+    No reserve yet: the level would be 150 at time 30, below the floor
+      days 1 to 29: keep 100
+      days 30 to 90: keep 500
+      days 91 to 120: keep 100
 
     """
 }
