@@ -214,6 +214,18 @@ fn Ledger.set_step(edit self, side: Side, time: Int, change: Amount) {
   proof tree.balance_keeps_it_shallow(@by_time)
 }
 
+// Takes out the entries at or before a time, and returns them in order. Each limit's total becomes
+// 0 until then, and stays as it was afterward.
+pub fn Ledger.close_up_to(edit self, last: Int) -> List<Entry<K>> {
+  first = Int.min_value()
+  closed = @by_time.between(first, last)
+  for entry in closed { @set(entry.key, none) }
+
+  @set_limit(Setting { side: :floor, first, last, total: 0 })
+  @set_limit(Setting { side: :ceiling, first, last, total: 0 })
+  closed
+}
+
 pub fn Dated.with_key<K: Owned>(self, take key: K) -> Entry<K> {
   Entry { key, time: @time, change: @change }
 }

@@ -39,3 +39,26 @@ test "a limit has the latest value that was set, and a step only where it change
     }
   }
 }
+
+test "closing leaves no entry or step at the closed times" (
+  entries: List<(Day, Small)>,
+  settings: List<(Side, Day, Day, Small)>,
+  last: Day,
+) {
+  var ledger = Ledger<Int>.new()
+  for key, (time, change) in entries { ledger.set(key, Dated { time, change }) }
+  for (side, one, other, total) in settings {
+    ledger.set_limit(Setting { side, first: min(one, other), last: max(one, other), total })
+  }
+
+  before = ledger
+  expect ledger.close_up_to(last) == before.by_time.between(0, last)
+  expect ledger.by_time.between(0, 3) == before.by_time.between(last + 1, 3)
+  expect ledger.by_key == before.by_key.filter((_, dated) => dated.time > last)
+  expect ledger.steps.keys().all(((_, time)) => time > last)
+  for side in Side.all {
+    for time in last + 1..=4 {
+      expect ledger.limit_at(side, time) == before.limit_at(side, time)
+    }
+  }
+}
