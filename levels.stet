@@ -30,13 +30,16 @@ pub data Stretch { first: Int, last: Int, floor: Int, ceiling: Int }
 pub type Plan<K: Key + Ordered + Copy + Owned> {
   // The limits that the plan was made with, which apply wherever no others were set.
   pub readonly limits: Limits,
+
+  // The level before the first entry. Only closing the plan changes it.
   pub readonly opening: Int,
   ledger: Ledger<K>,
 }
   claim @limits.floor <= @opening <= @limits.ceiling
   claim every time: Int { @allows(time, @level(time)) }
   claim every side: Side, time: Int { Int.min_value() <= @limit(side, time) <= Int.max_value() }
-  claim every method { @limits == old @limits and @opening == old @opening }
+  claim every method { @limits == old @limits }
+  claim every method except [close_up_to] { @opening == old @opening }
   claim every method {
     if fails { identical(self, old self) }
   }
@@ -382,6 +385,19 @@ pub fn Plan.check(self, edits: [Edit<K>]) fails Refusal<K> {
   settings = @settings_in(edits)
   proof fits_max_visits(@ledger.size(), draft.size, edits.size)
   @check_limits(draft, settings)
+}
+
+// Closes the plan up to a time, including it, and hands back the entries until then, in order of
+// time and then of key. The level at that time becomes the opening level, and the closed times go
+// back to the limits that the plan was made with. So it's refused if that level is outside those.
+pub fn Plan.close_up_to(edit self, last: Int) -> List<Entry<K>> fails Refusal<K> {
+  (time, level) = (Int.min_value(), @level_at(last))
+  Limits { floor, ceiling } = @limits
+  if level < floor { fail :below_floor(Breach { time, level, limit: floor }) }
+  if level > ceiling { fail :above_ceiling(Breach { time, level, limit: ceiling }) }
+
+  @opening = level
+  @ledger.close_up_to(last)
 }
 
 fn Plan.draft(self, edits: [Edit<K>]) -> Draft<K> fails Refusal<K> {

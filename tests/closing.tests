@@ -1,0 +1,128 @@
+// Worked examples of closing a plan's past.
+
+import levels { Breach, Entry, Limits, Plan, Stretch }
+import ./saving { reloaded }
+
+const least = Int.min_value()
+const most = Int.max_value()
+
+const orchard = Entry<Text> { key: "orchard", time: 12, change: -350 }
+const tanker = Entry<Text> { key: "tanker", time: 20, change: 700 }
+const barley = Entry<Text> { key: "barley", time: 28, change: -500 }
+
+// The level is 600 until 11, 250 from 12 to 19, 950 from 20 to 27, and 450 from 28 on.
+fn tank() -> Plan<Text> {
+  var plan = Plan<Text>.new(Limits { floor: 100, ceiling: 1000 }, 600)
+  for entry in [orchard, tanker, barley] { plan.add(entry.key, entry.time, entry.change) }
+  plan
+}
+
+fn stretch(first: Int, last: Int, floor: Int, ceiling: Int) -> Stretch {
+  Stretch { first, last, floor, ceiling }
+}
+
+fn expect_same(plan: Plan<Text>, other: Plan<Text>) {
+  expect plan.limits == other.limits and plan.opening == other.opening
+  expect plan.entries() == other.entries()
+  expect plan.limits_between(least, most) == other.limits_between(least, most)
+}
+
+test "closing includes its own time, and closing again changes nothing" {
+  var plan = tank()
+  expect plan.close_up_to(11).is_empty()
+  expect plan.opening == 600
+  expect plan.close_up_to(12) == [orchard]
+  expect plan.opening == 250 and plan.size() == 2
+  expect [0, 19, 20, 28].map(time => plan.level_at(time)) == [250, 250, 950, 450]
+
+  closed = plan
+  for time in [12, 5] {
+    expect plan.close_up_to(time).is_empty()
+    expect_same(plan, closed)
+  }
+}
+
+test "entries are handed back by time and then by key, and their keys are free again" {
+  var plan = tank()
+  well = Entry<Text> { key: "well", time: 20, change: 40 }
+  apples = Entry<Text> { key: "apples", time: 20, change: -100 }
+  for entry in [well, apples] { plan.add(entry.key, entry.time, entry.change) }
+
+  expect plan.close_up_to(20) == [orchard, apples, tanker, well]
+  expect plan.opening == 890 and plan.entries() == [barley] and plan.level_at(28) == 390
+  expect plan.remove("tanker") fails :unknown_key("tanker")
+  plan.add("tanker", 30, 600)
+  expect plan.level_at(30) == 990
+}
+
+test "a setting keeps its later part, and the closed plan saves and loads" {
+  var plan = tank()
+  plan.set_floor(20, 27, 800)
+  expect plan.largest_withdrawal(24) == 150 and plan.earliest_fit(-300, 24) == 28
+  expect plan.close_up_to(23) == [orchard, tanker]
+  expect plan.largest_withdrawal(24) == 150 and plan.earliest_fit(-300, 24) == 28
+
+  for closed in [plan, reloaded(plan)] {
+    expect closed.opening == 950 and closed.entries() == [barley]
+    expect closed.limits_between(0, 40)
+      == [stretch(0, 23, 100, 1000), stretch(24, 27, 800, 1000), stretch(28, 40, 100, 1000)]
+  }
+}
+
+test "a floor that's wholly past is forgotten, so the new opening level can be below it" {
+  var plan = tank()
+  plan.set_floor(20, 27, 800)
+  expect plan.close_up_to(28) == [orchard, tanker, barley]
+  expect plan.opening == 450 and plan.level_at(25) == 450
+  expect plan.limits_between(least, most) == [stretch(least, most, 100, 1000)]
+}
+
+test "settings are forgotten even if no entry leaves" {
+  var plan = tank()
+  plan.set_ceiling(0, 15, 700)
+  expect plan.close_up_to(5).is_empty()
+  expect plan.opening == 600
+  expect plan.limits_between(0, 20)
+    == [stretch(0, 5, 100, 1000), stretch(6, 15, 100, 700), stretch(16, 20, 100, 1000)]
+}
+
+test "closed times can be edited, and closed again" {
+  var plan = tank()
+  _ = plan.close_up_to(20)
+  plan.add("late", 3, -100)
+  expect [2, 3, 28].map(time => plan.level_at(time)) == [950, 850, 350]
+  expect plan.close_up_to(20) == [Entry<Text> { key: "late", time: 3, change: -100 }]
+  expect plan.opening == 850
+}
+
+test "a plan can be closed up to the first and the last possible times" {
+  var plan = tank()
+  plan.set_floor(30, most, 400)
+  expect plan.close_up_to(least).is_empty()
+  expect plan.close_up_to(most) == [orchard, tanker, barley]
+  expect plan.opening == 450
+  expect plan.limits_between(least, most) == [stretch(least, most, 100, 1000)]
+}
+
+test "closing is refused while the level is above the ceiling that the plan was made with" {
+  var plan = tank()
+  plan.apply([:set_ceiling(50, most, 1500), :add("rain", 50, 551), :add("leak", 60, -1)])
+  before = plan
+  expect plan.close_up_to(59) fails :above_ceiling(Breach { time: least, level: 1001, limit: 1000 })
+  expect_same(plan, before)
+
+  // Only the level that's carried forward matters, and it may touch the ceiling.
+  expect plan.close_up_to(60).size == 5
+  expect reloaded(plan).opening == 1000
+}
+
+test "closing is refused while the level is below the floor that the plan was made with" {
+  var plan = tank()
+  plan.apply([:set_floor(50, most, 0), :add("drought", 50, -351), :add("shower", 60, 1)])
+  before = plan
+  expect plan.close_up_to(50) fails :below_floor(Breach { time: least, level: 99, limit: 100 })
+  expect_same(plan, before)
+
+  expect plan.close_up_to(60).size == 5
+  expect reloaded(plan).opening == 100
+}
