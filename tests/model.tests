@@ -124,17 +124,39 @@ fn Model.apply(edit self, edits: [Edit<Int>]) -> Refusal<Int>? {
     }
   }
 
-  for time in @times {
-    level = next.level_at(time)
-    Limits { floor, ceiling } = next.limits_at(time)
+  if next.first_breach() is some(refusal) { return refusal }
+  self = next
+  none
+}
+
+fn Model.first_breach(self) -> Refusal<Int>? {
+  for time in [least] + @times {
+    level = @level_at(time)
+    Limits { floor, ceiling } = @limits_at(time)
     if level < floor { return :below_floor(Breach { time, level, limit: floor }) }
     if level > ceiling {
       return :above_ceiling(Breach { time, level, limit: ceiling })
     }
   }
 
-  self = next
   none
+}
+
+// What closing would leave, whether or not that's within its limits.
+fn Model.closed_up_to(self, day: Int) -> Model {
+  Model {
+    ..self,
+    opening: Int(@level_at(day)),
+    entries: @entries.filter(entry => entry.time > day),
+    floors: later_parts(@floors, day),
+    ceilings: later_parts(@ceilings, day),
+  }
+}
+
+fn later_parts(settings: [Setting], day: Int) -> List<Setting> {
+  settings
+    .filter(set => set.last > day)
+    .map(set => Setting { ..set, first: max(set.first, day + 1) })
 }
 
 fn Model.accepts(self, day: Int, change: i128) -> Bool {
@@ -185,7 +207,7 @@ fn forecast_of(plan: Plan<Int>, edits: [Edit<Int>]) -> Refusal<Int>? {
 
 fn expect_same(plan: Plan<Int>, model: Model, change: Amount) {
   in_order = model.entries.sorted_by(entry => (entry.time, entry.key))
-  expect plan.limits == model.limits
+  expect plan.limits == model.limits and plan.opening == model.opening
   expect plan.size() == model.entries.size
   expect plan.entries() == in_order
   expect model.entries.all(entry => plan.get(entry.key) == entry)
@@ -209,14 +231,39 @@ fn expect_same(plan: Plan<Int>, model: Model, change: Amount) {
   }
 }
 
+// Closes both, unless that would break a limit, and returns whether it did.
+fn close_both(edit plan: Plan<Int>, edit model: Model, day: Int) -> Bool {
+  next = model.closed_up_to(day)
+  archive = plan.close_up_to(day) catch refusal {
+    expect next.first_breach() == refusal
+    return false
+  }
+
+  expect next.first_breach() is none
+  past = model.entries.filter(entry => entry.time <= day)
+  expect archive == past.sorted_by(entry => (entry.time, entry.key))
+  model = next
+  true
+}
+
 // Most batches are short, since a long random one nearly always misuses a key.
 type BatchSize = Int where 1 <= it <= 4
 
 type Steps = List<(Step, BatchSize, Small)>
 
-fn expect_agreement(limits: Limits, opening: Int, scale: Scale, steps: Steps) {
+// Takes the steps, closes the plan, and does both again with what's left.
+fn expect_agreement(limits: Limits, opening: Int, scale: Scale, steps: Steps, closings: [Day; 2]) {
   var plan = Plan<Int>.new(limits, opening)
   var model = Model { limits, opening, times: scale.times_to_try() }
+  for day in closings {
+    take_steps(edit plan, edit model, scale, steps)
+    _ = close_both(edit plan, edit model, scale.times[day])
+    expect_same(plan, model, 1)
+    expect_same(reloaded(plan), model, -1)
+  }
+}
+
+fn take_steps(edit plan: Plan<Int>, edit model: Model, scale: Scale, steps: Steps) {
   var batch = List<Edit<Int>>()
   for (step, batch_size, probe) in steps {
     batch.push(model.edit_for(step, scale))
@@ -237,18 +284,20 @@ test "a plan agrees with a plain list" (
   below: Margin,
   above: Margin,
   steps: Steps,
+  closings: [Day; 2],
 ) {
   limits = Limits { floor: opening - below, ceiling: opening + above }
-  expect_agreement(limits, opening, small_scale(), steps)
+  expect_agreement(limits, opening, small_scale(), steps, closings)
 }
 
-test "they agree at the ends of every range" (picks: [Day; 3], steps: Steps) {
+test "they agree at the ends of every range" (picks: [Day; 3], steps: Steps, closings: [Day; 2]) {
   levels = picks.map(pick => edges[pick]).sorted()
   expect_agreement(
     Limits { floor: levels[0], ceiling: levels[2] },
     levels[1],
     extreme_scale(),
     steps,
+    closings,
   )
 }
 
@@ -258,10 +307,17 @@ test "they agree for any limits, times and changes" (
   changes: [Amount; 13],
   limits: [Int; 8],
   steps: Steps,
+  closings: [Day; 2],
 ) {
   levels = numbers.sorted()
   scale = Scale { times: copy times[..], changes: copy changes[..], limits: copy limits[..] }
-  expect_agreement(Limits { floor: levels[0], ceiling: levels[2] }, levels[1], scale, steps)
+  expect_agreement(
+    Limits { floor: levels[0], ceiling: levels[2] },
+    levels[1],
+    scale,
+    steps,
+    closings,
+  )
 }
 
 test "a long run with a deep tree agrees with a plain list" {
@@ -347,5 +403,33 @@ test "a long run with many stretches agrees with a plain list" {
   }
 
   expect plan.size() > 15 and plan.limits_between(0, 47).size > 25
+  expect_same(reloaded(plan), model, 1)
+}
+
+// The limits that it's made with are tight, and settings often loosen them, so that some closings
+// are refused. A few edits are late, and fall in times that were closed.
+test "a plan that's closed every night agrees with a plain list" {
+  set_time_limit(120s)
+  limits = Limits { floor: -3, ceiling: 3 }
+  var plan = Plan<Int>.new(limits), rng = random.new(1), refused = 0
+  var model = Model { limits, opening: 0, times: List.filled_by(70, day => day - 4) }
+  for today in 0..50 {
+    for _ in 0..20 {
+      (key, day) = (rng.below(60), today - 3 + rng.below(12))
+      step: Edit<Int> = match rng.below(4) {
+        0 => :set_floor(day, day + rng.below(6), -rng.below(15))
+        1 => :set_ceiling(day, day + rng.below(6), rng.below(15))
+        _ if plan.get(key) is none => :add(key, day, rng.below(9) - 4)
+        else => :reschedule(key, day)
+      }
+
+      expect refusal_of(edit plan, [step]) == model.apply([step])
+    }
+
+    if not close_both(edit plan, edit model, today) { refused += 1 }
+    if today % 10 == 9 { expect_same(plan, model, rng.below(13) - 6) }
+  }
+
+  expect 5 < refused < 45
   expect_same(reloaded(plan), model, 1)
 }
