@@ -41,7 +41,7 @@ fn Shape.plan(self, size: Int) -> Plan<Int> {
   plan
 }
 
-type Call = edits | batch | refusal | largest | earliest_fit | reads | short_listing
+type Call = edits | batch | refusal | largest | earliest_fit | reads | short_listing | closing
 
 // Makes the call, and returns whether its answer was right. It leaves the plan as it was.
 fn Call.make(self, edit plan: Plan<Int>, time: Int) -> Bool {
@@ -68,6 +68,10 @@ fn Call.make(self, edit plan: Plan<Int>, time: Int) -> Bool {
     :reads => plan.level_at(time) >= 0 and plan.get(plan.size() - 1) is not none
     :short_listing => plan.entries_between(time + 1, time + 3).size <= 3
       and plan.entries_between(time + 3, -1).is_empty()
+    :closing => {
+      plan.add(-1, -1, 0)
+      plan.close_up_to(-1).size == 1 and plan.close_up_to(-1).is_empty()
+    }
   }
 }
 
@@ -111,6 +115,7 @@ type StretchCall =
   | short_listings
   | short_setting
   | setting_over_entries
+  | closing
 
 // Makes the call, and returns whether its answer was right. It leaves the plan as it was.
 fn StretchCall.make(self, edit plan: Plan<Int>) -> Bool {
@@ -145,6 +150,10 @@ fn StretchCall.make(self, edit plan: Plan<Int>) -> Bool {
       plan.set_floor(0, size - 1, 0)
       plan.limits_at(0).floor == 0
     }
+    :closing => {
+      plan.apply([:add(-1, -2, 0), :set_floor(-5, -3, -1), :set_ceiling(-4, -1, 0)])
+      plan.close_up_to(-1).size == 1 and plan.limits_at(-3) == plan.limits
+    }
   }
 }
 
@@ -174,6 +183,24 @@ fn quickest_overlapping(size: Int) -> Duration {
     for _ in 0..large_size / size {
       plan.apply(nested)
       plan.apply(covering)
+    }
+
+    quickest = min(quickest, Clock.monotonic() - start)
+  }
+
+  quickest
+}
+
+// The quickest time for one closing that takes out every entry and stretch. A small plan is closed
+// many times, so that as many go.
+fn quickest_full_closing(size: Int) -> Duration {
+  full = plan_with_stretches(size)
+  var quickest = 24h
+  for _ in 0..3 {
+    var plans = List.filled(large_size / size, full)
+    start = Clock.monotonic()
+    for edit plan in plans {
+      if plan.close_up_to(2 * size).size != size { panic("wrong answer from closing it all") }
     }
 
     quickest = min(quickest, Clock.monotonic() - start)
@@ -249,6 +276,8 @@ fn main() {
     quickest_overlapping(small_size),
     quickest_overlapping(large_size),
   )
+
+  compare("closing it all", quickest_full_closing(small_size), quickest_full_closing(large_size))
 
   for order in Order.all {
     (small, large) = (order.quickest(small_size), order.quickest(large_size))

@@ -2,7 +2,7 @@
 // that scanned the entries would keep this from finishing. An argument sets the number of entries,
 // and of stretches.
 
-import levels { Edit, Limits, Plan }
+import levels { Edit, Entry, Limits, Plan }
 import random
 
 const limits = Limits { floor: 0, ceiling: 1_000_000 }
@@ -70,6 +70,16 @@ fn run_with_stretches(size: Int) {
   Console.print("  saving and loading: {Clock.monotonic() - start}")
   confirm(stretches.size == size + 2, "the number of stretches")
   confirm(loaded.limits_between(least, most) == stretches, "the loaded limits")
+
+  // It's closed one day at a time for the first half, and then all at once.
+  var archive = List<Entry<Int>>()
+  timed("  close_up_to", size / 2, day => archive.append(loaded.close_up_to(day)))
+  closing = Clock.monotonic()
+  archive.append(loaded.close_up_to(most))
+  Console.print("  closing the other half: {Clock.monotonic() - closing}")
+  confirm(archive == plan.entries() and loaded.size() == 0, "the archive")
+  confirm(loaded.opening == plan.level_at(most), "the level that was carried forward")
+  confirm(loaded.limits_between(least, most).size == 1, "the limits of the closed plan")
 
   clearing = Clock.monotonic()
   plan.apply([:set_floor(least, most, 1), :set_ceiling(least, most, 999_999)])
