@@ -217,13 +217,43 @@ fn Ledger.set_step(edit self, side: Side, time: Int, change: Amount) {
 // Takes out the entries at or before a time, and returns them in order. Each limit's total becomes
 // 0 until then, and stays as it was afterward.
 pub fn Ledger.close_up_to(edit self, last: Int) -> List<Entry<K>> {
-  first = Int.min_value()
-  closed = @by_time.between(first, last)
-  for entry in closed { @set(entry.key, none) }
+  proved require every side: Side, time: Int { is_in_one_step(@limit(side, time), 0) }
+  claim @gave_up_entries(old self, last, result)
+  claim every side: Side, time: Int {
+    @limit(side, time) == if time <= last { 0 } else { (old self).limit(side, time) }
+  }
 
-  @set_limit(Setting { side: :floor, first, last, total: 0 })
-  @set_limit(Setting { side: :ceiling, first, last, total: 0 })
+  closed = @take_entries(last)
+  @set_limit(Setting { side: :floor, first: Int.min_value(), last, total: 0 })
+  @set_limit(Setting { side: :ceiling, first: Int.min_value(), last, total: 0 })
   closed
+}
+
+fn Ledger.take_entries(edit self, last: Int) -> List<Entry<K>> {
+  claim @gave_up_entries(old self, last, result), @keeps_limits(old self)
+
+  taken = @by_time.between(Int.min_value(), last)
+  prove every key, dated in @by_key { taken.has(dated.with_key(key)) == (dated.time <= last) }
+  for index, entry in taken {
+    invariant @keeps_limits(old self)
+    invariant every gone in taken[..index] { not @by_key.has(gone.key) }
+    invariant every key, dated in @by_key { (old @by_key).get(key) == dated }
+    invariant every key, dated in old @by_key { dated.time <= last or @by_key.has(key) }
+    invariant every time: Int {
+      if time >= last {
+        @sum_at(time) - @sum_at(last) == (old self).sum_at(time) - (old self).sum_at(last)
+      }
+    }
+
+    @set(entry.key, none)
+  }
+
+  prove every _, dated in @by_key { dated.time > last }
+  prove every time: Int {
+    if time <= last { @sum_at(time) == 0 }
+  }
+
+  taken
 }
 
 pub fn Dated.with_key<K: Owned>(self, take key: K) -> Entry<K> {
@@ -277,6 +307,22 @@ pub spec fn Ledger.limit(self, side: Side, time: Int) -> Int { @by_time.sum_at(:
 
 pub spec fn Ledger.keeps_limits(self, before: Ledger<K>) -> Bool {
   every side: Side, time: Int { @limit(side, time) == before.limit(side, time) }
+}
+
+// The entries until a time have left the ledger, and are listed in order. The rest are as they
+// were.
+pub spec fn Ledger.gave_up_entries(self, before: Ledger<K>, last: Int, taken: [Entry<K>]) -> Bool {
+  tree.is_in_order(taken)
+    and (every entry: Entry<K> {
+      taken.has(entry) == (before.by_time.has(tree.item_of(entry)) and entry.time <= last)
+    })
+    and (every key: K {
+      @by_key.get(key)
+        == if before.by_key.get(key) is some(dated) and dated.time > last { dated } else { none }
+    })
+    and every time: Int {
+      @sum_at(time) == before.sum_at(max(time, last)) - before.sum_at(last)
+    }
 }
 
 // The sum of the changes at or before a time.

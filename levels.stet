@@ -391,6 +391,35 @@ pub fn Plan.check(self, edits: [Edit<K>]) fails Refusal<K> {
 // time and then of key. The level at that time becomes the opening level, and the closed times go
 // back to the limits that the plan was made with. So it's refused if that level is outside those.
 pub fn Plan.close_up_to(edit self, last: Int) -> List<Entry<K>> fails Refusal<K> {
+  claim never panics except ["deep recursion"]
+  claim terminates
+  claim succeeds == @limits.allows((old self).level(last))
+  claim if fails refusal { (old self).explains_closing(last, refusal) }
+  claim if succeeds { @opening == (old self).level(last) }
+  claim if succeeds {
+    every time: Int { @level(time) == (old self).level(max(time, last)) }
+  }
+
+  claim if succeeds {
+    every side: Side, time: Int {
+      @limit(side, time)
+        == if time <= last { @first_limit(side) } else { (old self).limit(side, time) }
+    }
+  }
+
+  claim if succeeds {
+    every key: K {
+      @get(key)
+        == if (old self).get(key) is some(entry) and entry.time > last { entry } else { none }
+    }
+  }
+
+  claim if succeeds {
+    tree.is_in_order(result) and every entry: Entry<K> {
+      result.has(entry) == ((old self).get(entry.key) == entry and entry.time <= last)
+    }
+  }
+
   (time, level) = (Int.min_value(), @level_at(last))
   Limits { floor, ceiling } = @limits
   if level < floor { fail :below_floor(Breach { time, level, limit: floor }) }

@@ -159,6 +159,44 @@ pub fn a_reserve_lets_no_more_in(
   plan.largest_deposit(time) == before
 }
 
+// Closing the past, or failing to, changes nothing that a planner can ask about a later time.
+pub fn closing_keeps_the_future(
+  edit plan: Plan<Text>,
+  last: Int,
+  time: Int,
+  change: Amount,
+) -> Bool {
+  claim if time > last { result }
+
+  before = plan
+  _ = plan.close_up_to(last) catch _ { [] }
+  plan.level_at(time) == before.level_at(time)
+    and plan.limits_at(time) == before.limits_at(time)
+    and plan.largest_withdrawal(time) == before.largest_withdrawal(time)
+    and plan.largest_deposit(time) == before.largest_deposit(time)
+    and plan.earliest_fit(change, time) == before.earliest_fit(change, time)
+}
+
+// Each entry ends up in the archive or in the plan, and never in both. No other turns up in either.
+pub fn closing_loses_no_entry(edit plan: Plan<Text>, last: Int, entry: Entry<Text>) -> Bool {
+  claim result
+
+  was_held = plan.get(entry.key) == entry
+  archive = plan.close_up_to(last) catch _ { [] }
+  is_held = plan.get(entry.key) == entry
+  if was_held { archive.has(entry) != is_held } else { not archive.has(entry) and not is_held }
+}
+
+// Nobody's nightly closing is refused unless they've loosened a limit at that time.
+pub fn closing_works_unless_a_limit_is_looser(edit plan: Plan<Text>, last: Int) -> Bool {
+  claim result
+
+  in_force = plan.limits_at(last)
+  is_looser = in_force.floor < plan.limits.floor or in_force.ceiling > plan.limits.ceiling
+  _ = plan.close_up_to(last) catch _ { return is_looser }
+  true
+}
+
 // README.md's way to save and load a plan always works, and gives the same entries, levels and
 // limits.
 pub fn a_saved_plan_loads(plan: Plan<Text>, key: Text, time: Int) -> Bool {
@@ -254,4 +292,10 @@ pub fn apply_with_record_keys(edit plan: Plan<OrderLine>, edits: [Edit<OrderLine
   claim succeeds == (old plan).accepts(edits)
 
   plan.apply(edits)
+}
+
+pub fn close_with_record_keys(edit plan: Plan<OrderLine>, last: Int) -> List<Entry<OrderLine>> {
+  claim succeeds == plan.limits.allows((old plan).level(last))
+
+  plan.close_up_to(last)
 }

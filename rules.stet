@@ -175,6 +175,15 @@ spec fn Plan.is_first_breach(self, edits: [Edit<K>], side: Side, breach: Breach)
     }
 }
 
+// The refusal names the limit, of those that the plan was made with, that the level at `last` is
+// past. Closing would break it from the first possible time.
+pub spec fn Plan.explains_closing(self, last: Int, refusal: Refusal<K>) -> Bool {
+  breach_of(refusal) is some((side, breach))
+    and breach.time == Int.min_value()
+    and breach.level == @level(last)
+    and is_broken(side, breach, @limits.floor, @limits.ceiling)
+}
+
 // The limit that a refusal names, and its breach.
 spec fn breach_of<K: Key + Ordered + Copy + Owned>(refusal: Refusal<K>) -> (Side, Breach)? {
   match refusal {
