@@ -165,12 +165,19 @@ pub fn Ledger.set_limit(edit self, setting: Setting) {
       == if setting.covers(side, time) { setting.total } else { (old self).limit(side, time) }
   }
 
+  // It adds two steps at most, and then takes out those in between.
+  spec most = (old self).size() + 2
+  claim @size() <= most, visits() <= 40 * (2 + most - @size()) * bit_length(most)
+
   Setting { side, first, last, total } = setting
+  proof tree.bit_length_grows(@size(), most)
   if last < Int.max_value() { @set_step(side, last + 1, @limit_at(side, last + 1) - total) }
 
+  proof tree.bit_length_grows(@size(), most)
   before = if first > Int.min_value() { @limit_at(side, first - 1) } else { 0 }
   @set_step(side, first, total - before)
 
+  proof tree.bit_length_grows(@size(), most)
   while @by_time.next_step(side, first) is some(step) and step.time <= last {
     // Later times are out by as much as `last` is, until the steps in between are gone.
     invariant identical(@by_key, old @by_key), @limit(side, first) == total
@@ -181,9 +188,12 @@ pub fn Ledger.set_limit(edit self, setting: Setting) {
       }
     }
 
+    invariant @size() <= most, bit_length(@size()) <= bit_length(most)
+    invariant visits() <= (76 + 40 * (most - @size())) * bit_length(most)
     decreases @steps.size
 
     @set_step(side, step.time, 0)
+    proof tree.bit_length_grows(@size(), most)
   }
 }
 
@@ -197,6 +207,7 @@ fn Ledger.set_step(edit self, side: Side, time: Int, change: Amount) {
   }
 
   claim if change == 0 and (old @steps).has((side, time)) { @steps.size < (old @steps).size }
+  claim visits() <= 36 * bit_length((old self).size()), @size() <= (old self).size() + 1
 
   if @steps.swap_remove((side, time)) is some(before) {
     step = Item<K> { source: :step(side), time, change: before }
@@ -223,20 +234,34 @@ pub fn Ledger.close_up_to(edit self, last: Int) -> List<Entry<K>> {
     @limit(side, time) == if time <= last { 0 } else { (old self).limit(side, time) }
   }
 
+  spec most = (old self).size() + 4
+  claim visits() <= 40 * (5 + most - @size()) * bit_length(most)
+
+  proof tree.bit_length_grows(@size(), most)
   closed = @take_entries(last)
+  prove visits() <= 40 * (most - 3 - @size()) * bit_length(most)
+
+  proof tree.bit_length_grows(@size() + 2, most)
   @set_limit(Setting { side: :floor, first: Int.min_value(), last, total: 0 })
+  prove visits() <= 40 * (1 + most - @size()) * bit_length(most)
+
+  proof tree.bit_length_grows(@size() + 2, most)
   @set_limit(Setting { side: :ceiling, first: Int.min_value(), last, total: 0 })
   closed
 }
 
 fn Ledger.take_entries(edit self, last: Int) -> List<Entry<K>> {
   claim @gave_up_entries(old self, last, result), @keeps_limits(old self)
+  claim @size() == (old self).size() - result.size
+  claim visits() <= (4 + 38 * result.size) * bit_length((old self).size())
 
   taken = @by_time.between(Int.min_value(), last)
   prove every key, dated in @by_key { taken.has(dated.with_key(key)) == (dated.time <= last) }
   for index, entry in taken {
     invariant @keeps_limits(old self)
-    invariant every gone in taken[..index] { not @by_key.has(gone.key) }
+    invariant every at, listed in taken { @by_key.has(listed.key) == (at >= index) }
+    invariant @size() == (old self).size() - index
+    invariant visits() <= (4 + 2 * taken.size + 36 * index) * bit_length((old self).size())
     invariant every key, dated in @by_key { (old @by_key).get(key) == dated }
     invariant every key, dated in old @by_key { dated.time <= last or @by_key.has(key) }
     invariant every time: Int {
@@ -245,6 +270,8 @@ fn Ledger.take_entries(edit self, last: Int) -> List<Entry<K>> {
       }
     }
 
+    prove @by_key.get(entry.key) is some(dated) and dated.time <= last
+    proof tree.bit_length_grows(@size(), (old self).size())
     @set(entry.key, none)
   }
 

@@ -393,6 +393,7 @@ pub fn Plan.check(self, edits: [Edit<K>]) fails Refusal<K> {
 pub fn Plan.close_up_to(edit self, last: Int) -> List<Entry<K>> fails Refusal<K> {
   claim never panics except ["deep recursion"]
   claim terminates
+  claim tree.visits() <= @max_closing_visits(old self)
   claim succeeds == @limits.allows((old self).level(last))
   claim if fails refusal { (old self).explains_closing(last, refusal) }
   claim if succeeds { @opening == (old self).level(last) }
@@ -420,6 +421,7 @@ pub fn Plan.close_up_to(edit self, last: Int) -> List<Entry<K>> fails Refusal<K>
     }
   }
 
+  proof tree.bit_length_grows(@ledger.size(), @ledger.size() + 4)
   (time, level) = (Int.min_value(), @level_at(last))
   Limits { floor, ceiling } = @limits
   if level < floor { fail :below_floor(Breach { time, level, limit: floor }) }

@@ -58,6 +58,12 @@ pub spec fn Plan.max_visits(self, edit_count: Int) -> Int {
   70 * edit_count * tree.bit_length(@ledger.size() + edit_count)
 }
 
+// The most nodes that closing may visit: a multiple of log2 of the most entries and steps that the
+// plan could hold along the way, and as many again for each one fewer that it's left with.
+pub spec fn Plan.max_closing_visits(self, before: Plan<K>) -> Int {
+  40 * (10 + before.ledger.size() - @ledger.size()) * tree.bit_length(before.ledger.size() + 4)
+}
+
 // A new change at a time would leave the level within its limits, then and ever after.
 pub spec fn Plan.fits(self, time: Int, change: Int) -> Bool {
   every later: Int {
