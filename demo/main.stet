@@ -37,4 +37,9 @@ fn main() {
   for stretch in tank.limits_between(1, 120) {
     Console.print("  days {stretch.first} to {stretch.last}: keep {stretch.floor}")
   }
+
+  // By day 25 the first entries are finished with, so they go to the archive.
+  archive = tank.close_up_to(25)
+  Console.print("With {archive.size} entries archived, the tank opens at {tank.opening}:")
+  print_plan(tank)
 }

@@ -21,6 +21,9 @@ test "the demo finds room for the pond" {
       days 1 to 29: keep 100
       days 30 to 90: keep 500
       days 91 to 120: keep 100
+    With 3 entries archived, the tank opens at 650:
+      day 28: barley -500, level 150
+      day 30: second tanker 700, level 850
 
     """
 }
