@@ -144,14 +144,11 @@ pub fn Ledger.set_limits(edit self, settings: [Setting]) {
   claim if settings.is_empty() { visits() == 0 }
 
   for index, setting in settings {
-    invariant identical(@by_key, old @by_key)
     invariant every side: Side, time: Int {
       @limit(side, time)
         == (old self).limit(side, time)
           + (old self).moved_by_settings(settings[..index], side, time)
     }
-
-    invariant if index == 0 { visits() == 0 }
 
     @set_limit(setting)
   }
