@@ -80,34 +80,40 @@ fn load(limits: Limits, opening: Int, entries: [Entry<Text>], stretches: [Stretc
 An edit of an entry, a search or `limits_at` takes O(log n) time for n entries and stretches (amortized for an edit). A setting adds that much for each stretch that it covers, however many entries it covers, closing for each entry and stretch that goes, and a batch or a listing for each of its items. With a million entries in random order, and as many stretches, we measured a few microseconds a call.
 
 ## What's proved
-These hold for every plan, time and amount. The package is generic, and the proofs are checked with Text keys, and most with Int keys too.
-- The level is within the limits in force at every time, and is the opening level plus the changes so far.
-- An edit or a batch is accepted exactly when it uses its keys properly, has no backward times and leaves the level within the limits that it leaves.
-- A refusal names the first edit that misuses a key or has backward times, or else the first time that a limit would break, which limit (the floor, if both), its value and the level there. It changes neither entries nor limits.
-- An accepted edit or batch leaves the entries that it asked for, and all the others as they were. An addition or a move can always be undone straight away.
-- An accepted setting changes just the limit that it names, at just the times that it names, and no entry or level. In a batch, the later setting wins. No edit of an entry changes a limit.
-- Closing is accepted exactly when the level at that time is within the limits that the plan was made with, so always if neither limit is looser then. A refusal names the limit and the level, and changes nothing.
-- Closing hands back exactly the entries at or before its time, once each and in order, and leaves the others as they were. The opening level becomes the level at that time, and the closed times have that level and the limits that the plan was made with.
-- After closing, every later time has the level and the limits that it had, and the same largest withdrawal, largest deposit and earliest fit.
-- Setting a floor never changes the largest deposit.
+These hold for every plan, time and amount.
+
+**Levels and edits**
+- At every time, the level is the opening level plus the changes so far, and is within the limits in force.
+- An edit or a batch is refused exactly when it misuses a key, has backward times or would leave the level outside its limits. A refused one changes nothing.
+- A refusal names the first edit that misuses a key or has backward times. If there's none, it names the first time that a limit would break, with that limit and the level there.
+- An accepted edit or batch does what you asked, and leaves every other entry as it was. You can always undo an addition or a move straight away.
+- A setting changes just the limit and the times that it names, and no entry or level. In a batch, the later setting wins. No edit of an entry changes a limit.
+
+**Searches and listings**
 - The largest withdrawal or deposit is accepted, and one unit more is refused.
-- A change is accepted at its earliest fit and at every later time, and at none from `from` until then. If there's no earliest fit, it isn't accepted at any time from `from` on.
-- A listing of entries has exactly those in its range, once each and in order.
-- `limits_at` gives the limits in force. So does each stretch of `limits_between`, for all of its times. They cover exactly the range, in order, and neighbors differ.
-- `size()` is the number of entries that `entries()` lists.
-- Saving and loading a plan, as described above, always succeeds and gives the same entries, levels and limits.
-- No call of a plan panics or runs forever, whatever the times, amounts and limits. So no total overflows.
-- The tree stays balanced, and its height is at most about 2 log2(n).
-- `level_at`, `limits_at`, `largest_withdrawal`, `largest_deposit` and `earliest_fit` visit O(log n) of the tree's n nodes. It has one for each entry, and one for each step up or down in a limit. A batch of m edits of entries, or a check of one, visits O(m log(n + m)). That holds however close the level is to its limits.
-- Closing visits O(log n) nodes, and as many again for each node that goes.
-- A listing visits O(log n) nodes, and as many again for each item that it lists. If the limits have no steps, `entries_between` visits only O(log n) besides those that it lists.
+- Setting a floor never changes the largest deposit.
+- Of the times that `earliest_fit` searches, the change is accepted at its answer and at every later one, and at no earlier one. If it answers none, the change is accepted at none of them.
+- A listing of entries has exactly those in its range, once each and in order. `size()` is the number of entries.
+- `limits_at` and `limits_between` give the limits in force. The stretches cover exactly the range, in order, and neighbors differ.
+
+**Closing and saving**
+- Closing is refused exactly when the level at that time is outside the limits that the plan was made with. The refusal names the limit and the level, and changes nothing.
+- Closing hands back exactly the entries at or before its time, once each and in order, and leaves the others as they were.
+- The level at that time becomes the opening level. All the closed times then have that level, and the limits that the plan was made with.
+- Every later time keeps its level, its limits, its largest withdrawal and deposit, and its earliest fit.
+- Loading a saved plan, as described above, always succeeds and gives the same entries, levels and limits. Storing the four values and reading them back is up to you.
+
+**Crashes and work**
+- No call of a plan panics, overflows or runs forever.
+- The plan's tree stays balanced. It has n nodes, one for each entry and for each step up or down in a limit, and its height is at most about 2 log2(n).
+- `level_at`, `limits_at`, `largest_withdrawal`, `largest_deposit` and `earliest_fit` visit O(log n) nodes. Making or checking a batch of m edits of entries visits O(m log(n + m)).
+- Closing visits O(log n) nodes, and as many again for each node that goes. So does a listing, for each item that it lists. If the limits never change, `entries_between` visits just one more node for each entry.
 
 ## Where the proofs stop
+- **Running time is only tested,** with Int keys. The proofs count the visits that the tree's code marks, and no other work, such as looking up keys, sorting a batch or making copies. They put no limit on a setting, or on a batch that has one.
+- They're checked with Text keys, and most with Int keys too. Your release proves some of them again for your type of key. That has worked for every type that we've tried, except `()`.
 - They don't cover running out of memory or stack, though the recursion only goes as deep as the tree. So a program that says `must not panic` can't be released with this package. One that says `must only panic explicitly` can.
 - An i128 that's too large to be an `Amount` panics where you pass it. That's checked at run time.
-- They count visits to nodes, and not time. The rest of a call's work is only timed by tests, with Int keys: looking up keys in a hash map, comparing and copying them, and sorting a batch and adding it up.
-- The speed of a setting, or of a batch that has one, is only timed by tests.
-- Your release proves some of them again for your type of key. That has worked for every type that we've tried, except `()`.
 - The wording of messages is only tested.
 
 ## What's tested
