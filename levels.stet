@@ -6,7 +6,7 @@
 
 pub module
 
-part rules, proofs/levels
+part rules, saving, proofs/levels
 
 import ./forecast
 import ./ledger { Dated, Draft, Ledger, Setting }

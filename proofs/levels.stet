@@ -22,3 +22,21 @@ proof fn leaves_possible_limits<K: Key + Ordered + Copy + Owned>(
     Int.min_value() <= plan.limit_with(settings, side, time) <= Int.max_value()
   }
 }
+
+// A listing of a plan's limits gives the ones in force, as far as it goes.
+proof fn lists_each_limit<K: Key + Ordered + Copy + Owned>(
+  plan: Plan<K>,
+  stretches: [Stretch],
+  until: Int,
+) {
+  require plan.lists_limits(stretches, Int.min_value(), until)
+  claim every side: Side, time: Int {
+    if time <= until {
+      limit_among(stretches, plan.limits, side, time) == plan.limit(side, time)
+    }
+  }
+
+  if stretches.last() is some(last) {
+    lists_each_limit(plan, stretches[..stretches.size - 1], last.first - 1)
+  }
+}
