@@ -197,9 +197,20 @@ pub fn closing_works_unless_a_limit_is_looser(edit plan: Plan<Text>, last: Int) 
   true
 }
 
-// README.md's way to save and load a plan always works, and gives the same entries, levels and
-// limits.
+// Saving and loading any plan works, and gives the same plan.
 pub fn a_saved_plan_loads(plan: Plan<Text>, key: Text, time: Int) -> Bool {
+  claim succeeds and result
+
+  loaded = Plan<Text>.load(plan.save())
+  loaded.limits == plan.limits
+    and loaded.opening == plan.opening
+    and loaded.get(key) == plan.get(key)
+    and loaded.level_at(time) == plan.level_at(time)
+    and loaded.limits_at(time) == plan.limits_at(time)
+}
+
+// So does the older way, with four pieces and one batch.
+pub fn a_plan_saved_in_pieces_loads(plan: Plan<Text>, key: Text, time: Int) -> Bool {
   claim succeeds and result
 
   entries = plan.entries()
@@ -298,4 +309,10 @@ pub fn close_with_record_keys(edit plan: Plan<OrderLine>, last: Int) -> List<Ent
   claim succeeds == plan.limits.allows((old plan).level(last))
 
   plan.close_up_to(last)
+}
+
+pub fn reload_with_record_keys(plan: Plan<OrderLine>) -> Plan<OrderLine> {
+  claim succeeds
+
+  Plan<OrderLine>.load(plan.save())
 }

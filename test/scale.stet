@@ -65,10 +65,15 @@ fn run_with_stretches(size: Int) {
     edits.push(:set_ceiling(stretch.first, stretch.last, stretch.ceiling))
   }
 
-  var loaded = Plan<Int>.new(limits, 500_000)
-  loaded.apply(edits)
-  Console.print("  saving and loading: {Clock.monotonic() - start}")
+  var pieced = Plan<Int>.new(limits, 500_000)
+  pieced.apply(edits)
+  Console.print("  saving and loading in pieces: {Clock.monotonic() - start}")
   confirm(stretches.size == size + 2, "the number of stretches")
+  confirm(pieced.limits_between(least, most) == stretches, "the limits loaded in pieces")
+
+  saving = Clock.monotonic()
+  var loaded = Plan<Int>.load(plan.save())
+  Console.print("  save, then load: {Clock.monotonic() - saving}")
   confirm(loaded.limits_between(least, most) == stretches, "the loaded limits")
 
   // It's closed one day at a time for the first half, and then all at once.
