@@ -6,7 +6,7 @@
 
 pub module
 
-part rules, saving, proofs/levels
+part rules, proofs/levels
 
 import ./forecast
 import ./ledger { Dated, Draft, Ledger, Setting }
@@ -43,6 +43,14 @@ pub type Plan<K: Key + Ordered + Copy + Owned> {
   claim every method {
     if fails { identical(self, old self) }
   }
+
+// All that a plan is, at one moment. The limits are those that it was made with.
+pub data Saved<K: Key + Ordered + Copy + Owned> {
+  limits: Limits,
+  opening: Int,
+  entries: List<Entry<K>>,
+  stretches: List<Stretch>,
+}
 
 // One step of a batch. Each case does what the method of the same name does.
 pub type Edit<K> =
@@ -429,6 +437,67 @@ pub fn Plan.close_up_to(edit self, last: Int) -> List<Entry<K>> fails Refusal<K>
 
   @opening = level
   @ledger.close_up_to(last)
+}
+
+// The entries are in order of time and then of key, and the stretches cover all time, in order.
+pub fn Plan.save(self) -> Saved<K> {
+  claim never panics except ["deep recursion"]
+  claim terminates
+  claim @matches(result), result.is_well_formed()
+  claim tree.is_in_order(result.entries)
+  claim @lists_limits(result.stretches, Int.min_value(), Int.max_value())
+
+  stretches = @limits_between(Int.min_value(), Int.max_value())
+  proof lists_each_limit(self, stretches, Int.max_value())
+  Saved { limits: @limits, opening: @opening, entries: @entries(), stretches }
+}
+
+// The plan that was saved. A value that's been altered is judged as one batch, of its entries and
+// then its stretches. The plan's own limits apply at any time that no stretch covers.
+pub fn Plan.load(saved: Saved<K>) -> Plan<K> fails BadOpening | Refusal<K> {
+  claim never panics except ["deep recursion"]
+  claim terminates
+  claim succeeds == (saved.limits.allows(saved.opening) and saved.is_acceptable())
+  claim if fails BadOpening(bad) {
+    not saved.limits.allows(saved.opening)
+      and bad == BadOpening { limits: saved.limits, opening: saved.opening }
+  }
+
+  claim if fails Refusal(refusal) { saved.explains(refusal) }
+  claim if succeeds { result.matches(saved) }
+
+  var plan = Plan<K>.new(saved.limits, saved.opening)
+  plan.apply(plan.edits_to_load(saved))
+  plan
+}
+
+// The batch that would turn this empty plan into the saved one.
+fn Plan.edits_to_load(self, saved: Saved<K>) -> List<Edit<K>> {
+  proved require @is_blank(), every time: Int { @has_limits(time, @limits) }
+  claim @would_add(result, saved.entries), @would_set(result, saved.stretches)
+  claim @is_well_formed(result) == saved.is_well_formed()
+  claim @misuses_only_as(result, saved)
+
+  var edits = List<Edit<K>>()
+  for index, entry in saved.entries {
+    invariant @would_add(edits, saved.entries[..index]), @would_set(edits, [])
+    invariant @is_well_formed(edits) == has_distinct_keys(saved.entries[..index])
+    invariant @misuses_only_as(edits, saved)
+
+    edits.push(:add(entry.key, entry.time, entry.change))
+  }
+
+  for index, stretch in saved.stretches {
+    invariant @would_add(edits, saved.entries), @would_set(edits, saved.stretches[..index])
+    invariant @is_well_formed(edits)
+      == (has_distinct_keys(saved.entries) and run_forward(saved.stretches[..index]))
+    invariant @misuses_only_as(edits, saved)
+
+    edits.push(:set_floor(stretch.first, stretch.last, stretch.floor))
+    edits.push(:set_ceiling(stretch.first, stretch.last, stretch.ceiling))
+  }
+
+  edits
 }
 
 fn Plan.draft(self, edits: [Edit<K>]) -> Draft<K> fails Refusal<K> {
