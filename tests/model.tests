@@ -1,7 +1,7 @@
 // Compares a Plan with a plain list of entries and settings, written from the rules, that tries
 // each time in turn.
 
-import levels { Amount, Breach, Edit, Entry, Limits, Plan, Refusal, Stretch }
+import levels { Amount, BadOpening, Breach, Edit, Entry, Limits, Plan, Refusal, Saved, Stretch }
 import random
 import ./saving { reloaded }
 
@@ -318,6 +318,48 @@ test "they agree for any limits, times and changes" (
     steps,
     closings,
   )
+}
+
+// Few of each, since a long list nearly always repeats a key or breaks a limit.
+type SavedEntries = List<(Name, Day, Small)> where it.size <= 3
+type SavedStretches = List<(Day, Day, Day, Day)> where it.size <= 3
+
+test "any value is loaded or refused as the plain list takes its batch" (
+  picks: [Day; 3],
+  entries: SavedEntries,
+  stretches: SavedStretches,
+) {
+  scale = each(small_scale(), extreme_scale())
+  (times, levels) = (scale.times, scale.limits)
+  limits = Limits { floor: levels[picks[0]], ceiling: levels[last_day - picks[1]] }
+  opening = levels[picks[2]]
+
+  var saved = Saved<Int> { limits, opening, entries: [], stretches: [] }, batch = List<Edit<Int>>()
+  for (key, day, small) in entries {
+    saved.entries.push(Entry { key, time: times[day], change: scale.change(small) })
+    batch.push(:add(key, times[day], scale.change(small)))
+  }
+
+  for (from, to, low, high) in stretches {
+    (first, last) = (times[from], times[last_day - to])
+    (floor, ceiling) = (levels[low], levels[last_day - high])
+    saved.stretches.push(Stretch { first, last, floor, ceiling })
+    batch.append([:set_floor(first, last, floor), :set_ceiling(first, last, ceiling)])
+  }
+
+  var model = Model { limits, opening, times: scale.times_to_try() }
+  if not (limits.floor <= opening <= limits.ceiling) {
+    expect Plan<Int>.load(saved) fails BadOpening { .. }
+  } else if model.apply(batch) is some(expected) {
+    _ = Plan<Int>.load(saved) catch Refusal(refusal) {
+      expect refusal == expected
+      return
+    }
+
+    panic("a bad value was loaded")
+  } else {
+    expect_same(Plan<Int>.load(saved), model, 1)
+  }
 }
 
 test "a long run with a deep tree agrees with a plain list" {
