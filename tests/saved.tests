@@ -1,6 +1,7 @@
 // Worked examples of saving a plan and loading it.
 
 import levels { BadOpening, Breach, Limits, Plan }
+import ./saving { reloaded_through_doubles }
 import ./tank { barley, least, most, stretch, tank }
 
 test "a plan that's saved again after closing comes back with its new opening level" {
@@ -41,4 +42,10 @@ test "altered stretches are taken as a batch's settings are" {
 
   saved.stretches[0].last = 4
   expect Plan<Text>.load(saved) fails :backward_times(5, 4)
+}
+
+test "a new tank survives a JSON tool that keeps numbers as doubles" {
+  loaded = reloaded_through_doubles(Plan<Text>.new(Limits { floor: 100, ceiling: 1000 }, 600))
+  expect loaded.size() == 0 and loaded.opening == 600
+  expect loaded.limits_between(least, most) == [stretch(least, most, 100, 1000)]
 }

@@ -1,4 +1,5 @@
-import levels { Edit, Plan }
+import json { Json }
+import levels { Edit, Plan, Saved }
 
 // Saves a plan and loads it again, and expects the older way to give the same.
 pub fn reloaded<K: Key + Ordered + Copy + Owned>(plan: Plan<K>) -> Plan<K> {
@@ -19,4 +20,25 @@ fn reloaded_in_pieces<K: Key + Ordered + Copy + Owned>(plan: Plan<K>) -> Plan<K>
   var loaded = Plan<K>.new(plan.limits, plan.opening)
   loaded.apply(edits)
   loaded
+}
+
+data Stored<K: Key + Ordered + Copy + Owned> { saved: Saved<K> }
+
+Stored<K: Key + Ordered + Copy + Owned + Json> is Json
+
+// Saves a plan as JSON, passes that through a tool that keeps numbers as doubles, and loads it.
+pub fn reloaded_through_doubles<K: Key + Ordered + Copy + Owned + Json>(plan: Plan<K>) -> Plan<K> {
+  written = json.parse(json.encode(Stored { saved: plan.save() }))
+  Plan<K>.load(json.decode<Stored<K>>(with_doubles(written.root())).saved)
+}
+
+fn with_doubles(node: json.Node) -> Text {
+  match node.value() {
+    :number(_) => node.float().to_fixed(0)
+    :list(items) => "[" + items.map(item => with_doubles(item)).join(",") + "]"
+    :object(members) => "\{"
+      + members.map(member => "{json.quote(member.name)}:{with_doubles(member.value)}").join(",")
+      + "}"
+    else => node.json()
+  }
 }
