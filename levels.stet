@@ -8,6 +8,7 @@ pub module
 
 part rules, proofs/levels
 
+import json { Json }
 import ./forecast
 import ./ledger { Dated, Draft, Ledger, Setting }
 import ./settings { add_shifts }
@@ -49,7 +50,22 @@ pub data Saved<K: Key + Ordered + Copy + Owned> {
   limits: Limits,
   opening: Int,
   entries: List<Entry<K>>,
-  stretches: List<Stretch>,
+  stretches: List<SavedStretch>,
+}
+
+pub Saved<K: Key + Ordered + Copy + Owned + Json> is Json { is_saved = true }
+
+// A Stretch that has no first time if it's from the first possible one, and no last if it's for
+// ever. A JSON tool that keeps numbers as doubles would round those two out of range.
+pub data SavedStretch { first: Int?, last: Int?, floor: Int, ceiling: Int }
+
+fn Stretch.saved(self) -> SavedStretch {
+  SavedStretch {
+    first: if @first == Int.min_value() { none } else { @first },
+    last: if @last == Int.max_value() { none } else { @last },
+    floor: @floor,
+    ceiling: @ceiling,
+  }
 }
 
 // One step of a batch. Each case does what the method of the same name does.
@@ -445,9 +461,16 @@ pub fn Plan.save(self) -> Saved<K> {
   claim terminates
   claim @matches(result), result.is_well_formed()
   claim tree.is_in_order(result.entries)
-  claim @lists_limits(result.stretches, Int.min_value(), Int.max_value())
+  claim @lists_limits(
+    result.stretches.map(stretch => stretch.in_full()),
+    Int.min_value(),
+    Int.max_value(),
+  )
+  claim every stretch in result.stretches {
+    stretch.first != Int.min_value() and stretch.last != Int.max_value()
+  }
 
-  stretches = @limits_between(Int.min_value(), Int.max_value())
+  stretches = @limits_between(Int.min_value(), Int.max_value()).map(stretch => stretch.saved())
   proof lists_each_limit(self, stretches, Int.max_value())
   Saved { limits: @limits, opening: @opening, entries: @entries(), stretches }
 }
@@ -493,8 +516,9 @@ fn Plan.edits_to_load(self, saved: Saved<K>) -> List<Edit<K>> {
       == (has_distinct_keys(saved.entries) and run_forward(saved.stretches[..index]))
     invariant @misuses_only_as(edits, saved)
 
-    edits.push(:set_floor(stretch.first, stretch.last, stretch.floor))
-    edits.push(:set_ceiling(stretch.first, stretch.last, stretch.ceiling))
+    (first, last) = (stretch.first else Int.min_value(), stretch.last else Int.max_value())
+    edits.push(:set_floor(first, last, stretch.floor))
+    edits.push(:set_ceiling(first, last, stretch.ceiling))
   }
 
   edits

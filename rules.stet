@@ -260,10 +260,19 @@ internal spec fn Saved.limit(self, side: Side, time: Int) -> Int {
   limit_among(@stretches, @limits, side, time)
 }
 
+pub spec fn SavedStretch.in_full(self) -> Stretch {
+  Stretch {
+    first: @first else Int.min_value(),
+    last: @last else Int.max_value(),
+    floor: @floor,
+    ceiling: @ceiling,
+  }
+}
+
 // The limit of the last stretch to cover a time, or else the usual one.
-spec fn limit_among(stretches: [Stretch], usual: Limits, side: Side, time: Int) -> Int {
+spec fn limit_among(stretches: [SavedStretch], usual: Limits, side: Side, time: Int) -> Int {
   stretch = stretches.last() else return if side is :floor { usual.floor } else { usual.ceiling }
-  if stretch.first <= time <= stretch.last {
+  if stretch.in_full().first <= time <= stretch.in_full().last {
     if side is :floor { stretch.floor } else { stretch.ceiling }
   } else {
     limit_among(stretches[..stretches.size - 1], usual, side, time)
@@ -275,8 +284,8 @@ pub spec fn Saved.is_well_formed(self) -> Bool {
   has_distinct_keys(@entries) and run_forward(@stretches)
 }
 
-spec fn run_forward(stretches: [Stretch]) -> Bool {
-  every stretch in stretches { stretch.first <= stretch.last }
+spec fn run_forward(stretches: [SavedStretch]) -> Bool {
+  every stretch in stretches { stretch.in_full().first <= stretch.in_full().last }
 }
 
 spec fn has_distinct_keys<K: Key + Ordered + Copy + Owned>(entries: [Entry<K>]) -> Bool {
@@ -338,7 +347,7 @@ spec fn Plan.would_add(self, edits: [Edit<K>], entries: [Entry<K>]) -> Bool {
     }
 }
 
-spec fn Plan.would_set(self, edits: [Edit<K>], stretches: [Stretch]) -> Bool {
+spec fn Plan.would_set(self, edits: [Edit<K>], stretches: [SavedStretch]) -> Bool {
   every side: Side, time: Int {
     @limit_after(edits, side, time) == limit_among(stretches, @limits, side, time)
   }

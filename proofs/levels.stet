@@ -26,10 +26,10 @@ proof fn leaves_possible_limits<K: Key + Ordered + Copy + Owned>(
 // A listing of a plan's limits gives the ones in force, as far as it goes.
 proof fn lists_each_limit<K: Key + Ordered + Copy + Owned>(
   plan: Plan<K>,
-  stretches: [Stretch],
+  stretches: [SavedStretch],
   until: Int,
 ) {
-  require plan.lists_limits(stretches, Int.min_value(), until)
+  require plan.lists_limits(stretches.map(stretch => stretch.in_full()), Int.min_value(), until)
   claim every side: Side, time: Int {
     if time <= until {
       limit_among(stretches, plan.limits, side, time) == plan.limit(side, time)
@@ -37,6 +37,6 @@ proof fn lists_each_limit<K: Key + Ordered + Copy + Owned>(
   }
 
   if stretches.last() is some(last) {
-    lists_each_limit(plan, stretches[..stretches.size - 1], last.first - 1)
+    lists_each_limit(plan, stretches[..stretches.size - 1], last.in_full().first - 1)
   }
 }

@@ -1,7 +1,9 @@
 // Compares a Plan with a plain list of entries and settings, written from the rules, that tries
 // each time in turn.
 
-import levels { Amount, BadOpening, Breach, Edit, Entry, Limits, Plan, Refusal, Saved, Stretch }
+import levels {
+  Amount, BadOpening, Breach, Edit, Entry, Limits, Plan, Refusal, Saved, SavedStretch, Stretch,
+}
 import random
 import ./saving { reloaded }
 
@@ -322,7 +324,7 @@ test "they agree for any limits, times and changes" (
 
 // Few of each, since a long list nearly always repeats a key or breaks a limit.
 type SavedEntries = List<(Name, Day, Small)> where it.size <= 3
-type SavedStretches = List<(Day, Day, Day, Day)> where it.size <= 3
+type SavedStretches = List<(Day?, Day?, Day, Day)> where it.size <= 3
 
 test "any value is loaded or refused as the plain list takes its batch" (
   picks: [Day; 3],
@@ -341,10 +343,11 @@ test "any value is loaded or refused as the plain list takes its batch" (
   }
 
   for (from, to, low, high) in stretches {
-    (first, last) = (times[from], times[last_day - to])
+    (first, last) = (from.map(day => times[day]), to.map(day => times[last_day - day]))
     (floor, ceiling) = (levels[low], levels[last_day - high])
-    saved.stretches.push(Stretch { first, last, floor, ceiling })
-    batch.append([:set_floor(first, last, floor), :set_ceiling(first, last, ceiling)])
+    saved.stretches.push(SavedStretch { first, last, floor, ceiling })
+    batch.push(:set_floor(first else least, last else most, floor))
+    batch.push(:set_ceiling(first else least, last else most, ceiling))
   }
 
   var model = Model { limits, opening, times: scale.times_to_try() }

@@ -1,6 +1,7 @@
 // Worked examples of saving a plan and loading it.
 
-import levels { BadOpening, Breach, Limits, Plan }
+import json
+import levels { BadOpening, Breach, Limits, Plan, SavedStretch }
 import ./saving { reloaded_through_doubles }
 import ./tank { barley, least, most, stretch, tank }
 
@@ -32,7 +33,10 @@ test "a value is refused if its own limits are backward, whatever its stretches 
 
 test "altered stretches are taken as a batch's settings are" {
   var saved = tank().save()
-  saved.stretches = [stretch(5, 9, 0, 700), stretch(0, 6, 200, 800)]
+  saved.stretches = [
+    SavedStretch { first: 5, last: 9, floor: 0, ceiling: 700 },
+    SavedStretch { first: 0, last: 6, floor: 200, ceiling: 800 },
+  ]
   expect Plan<Text>.load(saved).limits_between(least, most) == [
     stretch(least, -1, 100, 1000),
     stretch(0, 6, 200, 800),
@@ -48,4 +52,20 @@ test "a new tank survives a JSON tool that keeps numbers as doubles" {
   loaded = reloaded_through_doubles(Plan<Text>.new(Limits { floor: 100, ceiling: 1000 }, 600))
   expect loaded.size() == 0 and loaded.opening == 600
   expect loaded.limits_between(least, most) == [stretch(least, most, 100, 1000)]
+}
+
+test "settings from the first possible time and for ever are written with no such number" {
+  var plan = tank()
+  plan.apply([:set_floor(least, 5, 50), :set_ceiling(50, most, 1500)])
+  expect json.encode(plan.save())
+    == `{"limits":{"floor":100,"ceiling":1000},"opening":600,`
+      + `"entries":[{"key":"orchard","time":12,"change":"-350"},`
+      + `{"key":"tanker","time":20,"change":"700"},{"key":"barley","time":28,"change":"-500"}],`
+      + `"stretches":[{"last":5,"floor":50,"ceiling":1000},`
+      + `{"first":6,"last":49,"floor":100,"ceiling":1000},{"first":50,"floor":100,"ceiling":1500}]}`
+
+  loaded = reloaded_through_doubles(plan)
+  expect loaded.entries() == tank().entries()
+  expect loaded.limits_between(least, most)
+    == [stretch(least, 5, 50, 1000), stretch(6, 49, 100, 1000), stretch(50, most, 100, 1500)]
 }

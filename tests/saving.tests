@@ -22,14 +22,10 @@ fn reloaded_in_pieces<K: Key + Ordered + Copy + Owned>(plan: Plan<K>) -> Plan<K>
   loaded
 }
 
-data Stored<K: Key + Ordered + Copy + Owned> { saved: Saved<K> }
-
-Stored<K: Key + Ordered + Copy + Owned + Json> is Json
-
 // Saves a plan as JSON, passes that through a tool that keeps numbers as doubles, and loads it.
 pub fn reloaded_through_doubles<K: Key + Ordered + Copy + Owned + Json>(plan: Plan<K>) -> Plan<K> {
-  written = json.parse(json.encode(Stored { saved: plan.save() }))
-  Plan<K>.load(json.decode<Stored<K>>(with_doubles(written.root())).saved)
+  written = json.parse(json.encode(plan.save()))
+  Plan<K>.load(json.decode<Saved<K>>(with_doubles(written.root())))
 }
 
 fn with_doubles(node: json.Node) -> Text {
