@@ -103,3 +103,43 @@ test "closing is refused while the level is below the floor that the plan was ma
   expect plan.close_up_to(60).size == 5
   expect reloaded(plan).opening == 100
 }
+
+test "an enlarged tank closes, and its closed times keep the higher ceiling" {
+  var plan = tank()
+  plan.set_ceiling(50, most, 1500)
+  plan.add("rain", 50, 900)
+  rain = Entry<Text> { key: "rain", time: 50, change: 900 }
+  expect plan.close_up_to(50) == [orchard, tanker, barley, rain]
+  expect plan.opening == 1350 and plan.largest_deposit(51) == 150
+  expect plan.limits_between(least, most) == [stretch(least, most, 100, 1500)]
+  expect plan.limits == tank().limits
+
+  closed = plan
+  for time in [1000, 5, most] {
+    expect plan.close_up_to(time).is_empty()
+    expect_same(plan, closed)
+  }
+}
+
+test "a lowered floor is kept while the ceiling goes back, until a later closing replaces it" {
+  var plan = tank()
+  plan.apply([
+    :set_floor(50, 60, 0),
+    :set_ceiling(40, 58, 800),
+    :add("drought", 50, -400),
+    :add("shower", 61, 300),
+  ])
+  drought = Entry<Text> { key: "drought", time: 50, change: -400 }
+  expect plan.close_up_to(55) == [orchard, tanker, barley, drought]
+  expect plan.opening == 50
+  expect plan.limits_between(0, 70) == [
+    stretch(0, 55, 0, 1000),
+    stretch(56, 58, 0, 800),
+    stretch(59, 60, 0, 1000),
+    stretch(61, 70, 100, 1000),
+  ]
+
+  expect plan.close_up_to(61) == [Entry<Text> { key: "shower", time: 61, change: 300 }]
+  expect plan.opening == 350
+  expect plan.limits_between(least, most) == [stretch(least, most, 100, 1000)]
+}
