@@ -187,6 +187,15 @@ pub fn closing_loses_no_entry(edit plan: Plan<Text>, last: Int, entry: Entry<Tex
   if was_held { archive.has(entry) != is_held } else { not archive.has(entry) and not is_held }
 }
 
+// Any plan can be closed up to any time, and then nobody goes short or overflows at any time.
+pub fn any_plan_closes(edit plan: Plan<Text>, last: Int, time: Int) -> Bool {
+  claim succeeds and result
+
+  _ = plan.close_up_to(last)
+  in_force = plan.limits_at(time)
+  in_force.floor <= plan.level_at(time) <= in_force.ceiling
+}
+
 // Nobody's nightly closing is refused unless they've loosened a limit at that time.
 pub fn closing_works_unless_a_limit_is_looser(edit plan: Plan<Text>, last: Int) -> Bool {
   claim result
