@@ -32,11 +32,12 @@ pub type Plan<K: Key + Ordered + Copy + Owned> {
   // The limits that the plan was made with, which apply wherever no others were set.
   pub readonly limits: Limits,
 
-  // The level before the first entry. Only closing the plan changes it.
+  // The level before the first entry. Only closing the plan changes it, and may take it outside
+  // `limits`.
   pub readonly opening: Int,
   ledger: Ledger<K>,
 }
-  claim @limits.floor <= @opening <= @limits.ceiling
+  claim @limits.floor <= @limits.ceiling
   claim every time: Int { @allows(time, @level(time)) }
   claim every side: Side, time: Int { Int.min_value() <= @limit(side, time) <= Int.max_value() }
   claim every method { @limits == old @limits }
@@ -480,28 +481,46 @@ pub fn Plan.save(self) -> Saved<K> {
 pub fn Plan.load(saved: Saved<K>) -> Plan<K> fails BadOpening | Refusal<K> {
   claim never panics except ["deep recursion"]
   claim terminates
-  claim succeeds == (saved.limits.allows(saved.opening) and saved.is_acceptable())
+  claim succeeds == (saved.limits.floor <= saved.limits.ceiling and saved.is_acceptable())
   claim if fails BadOpening(bad) {
-    not saved.limits.allows(saved.opening)
+    saved.limits.floor > saved.limits.ceiling
       and bad == BadOpening { limits: saved.limits, opening: saved.opening }
   }
 
   claim if fails Refusal(refusal) { saved.explains(refusal) }
   claim if succeeds { result.matches(saved) }
 
-  var plan = Plan<K>.new(saved.limits, saved.opening)
+  (limits, opening) = (saved.limits, saved.opening)
+  if limits.floor > limits.ceiling { fail BadOpening { limits, opening } }
+  var plan = Plan<K>.pinned(limits, opening)
   plan.apply(plan.edits_to_load(saved))
   plan
 }
 
-// The batch that would turn this empty plan into the saved one.
+// An empty plan with both limits set to the opening level for all time, so that it can have any.
+fn Plan.pinned(limits: Limits, opening: Int) -> Plan<K> {
+  proved require limits.floor <= limits.ceiling
+  claim result.limits == limits and result.opening == opening and result.is_blank()
+
+  (first, last) = (Int.min_value(), Int.max_value())
+  var ledger = Ledger<K>.new()
+  ledger.set_limit(Setting { side: :floor, first, last, total: i128(opening) - limits.floor })
+  ledger.set_limit(Setting { side: :ceiling, first, last, total: i128(opening) - limits.ceiling })
+  Plan { limits, opening, ledger }
+}
+
+// The batch that would turn this empty plan into the saved one, whatever was set in it.
 fn Plan.edits_to_load(self, saved: Saved<K>) -> List<Edit<K>> {
-  proved require @is_blank(), every time: Int { @has_limits(time, @limits) }
+  proved require @is_blank()
   claim @would_add(result, saved.entries), @would_set(result, saved.stretches)
   claim @is_well_formed(result) == saved.is_well_formed()
   claim @misuses_only_as(result, saved)
 
-  var edits = List<Edit<K>>()
+  var edits: List<Edit<K>> = [
+    :set_floor(Int.min_value(), Int.max_value(), @limits.floor),
+    :set_ceiling(Int.min_value(), Int.max_value(), @limits.ceiling),
+  ]
+
   for index, entry in saved.entries {
     invariant @would_add(edits, saved.entries[..index]), @would_set(edits, [])
     invariant @is_well_formed(edits) == has_distinct_keys(saved.entries[..index])

@@ -218,9 +218,10 @@ pub fn a_saved_plan_loads(plan: Plan<Text>, key: Text, time: Int) -> Bool {
     and loaded.limits_at(time) == plan.limits_at(time)
 }
 
-// So does the older way, with four pieces and one batch.
+// So does the older way, with four pieces and one batch, if `Plan.new` takes the opening level.
 pub fn a_plan_saved_in_pieces_loads(plan: Plan<Text>, key: Text, time: Int) -> Bool {
-  claim succeeds and result
+  claim succeeds == plan.limits.allows(plan.opening)
+  claim if succeeds { result }
 
   entries = plan.entries()
   stretches = plan.limits_between(Int.min_value(), Int.max_value())

@@ -351,7 +351,7 @@ test "any value is loaded or refused as the plain list takes its batch" (
   }
 
   var model = Model { limits, opening, times: scale.times_to_try() }
-  if not (limits.floor <= opening <= limits.ceiling) {
+  if limits.floor > limits.ceiling {
     expect Plan<Int>.load(saved) fails BadOpening { .. }
   } else if model.apply(batch) is some(expected) {
     _ = Plan<Int>.load(saved) catch Refusal(refusal) {

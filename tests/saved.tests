@@ -31,6 +31,19 @@ test "a value is refused if its own limits are backward, whatever its stretches 
   expect Plan<Text>.load(saved) fails BadOpening { .. }
 }
 
+test "an opening level only has to suit the limits in force" {
+  var saved = Plan<Text>.new(Limits { floor: 100, ceiling: 1000 }, 600).save()
+  saved.opening = 1350
+  expect Plan<Text>.load(saved) fails :above_ceiling(Breach {
+    time: least,
+    level: 1350,
+    limit: 1000,
+  })
+
+  saved.stretches[0].ceiling = 1500
+  expect Plan<Text>.load(saved).save() == saved
+}
+
 test "altered stretches are taken as a batch's settings are" {
   var saved = tank().save()
   saved.stretches = [

@@ -1,10 +1,15 @@
 import json { Json }
-import levels { Edit, Plan, Saved }
+import levels { BadOpening, Edit, Plan, Saved }
 
-// Saves a plan and loads it again, and expects the older way to give the same.
+// Saves a plan and loads it again, and expects the older way to give the same if it can.
 pub fn reloaded<K: Key + Ordered + Copy + Owned>(plan: Plan<K>) -> Plan<K> {
   loaded = Plan<K>.load(plan.save())
-  expect reloaded_in_pieces(plan).save() == loaded.save()
+  if plan.limits.floor <= plan.opening <= plan.limits.ceiling {
+    expect reloaded_in_pieces(plan).save() == loaded.save()
+  } else {
+    expect reloaded_in_pieces(plan) fails BadOpening { .. }
+  }
+
   loaded
 }
 
