@@ -223,12 +223,22 @@ fn Ledger.set_step(edit self, side: Side, time: Int, change: Amount) {
 }
 
 // Takes out the entries at or before a time, and returns them in order. Each limit's total becomes
-// 0 until then, and stays as it was afterward.
-pub fn Ledger.close_up_to(edit self, last: Int) -> List<Entry<K>> {
-  proved require every side: Side, time: Int { is_in_one_step(@limit(side, time), 0) }
+// the given one until then, and stays as it was afterward.
+pub fn Ledger.close_up_to(edit self, last: Int, floor: Amount, ceiling: Amount) -> List<Entry<K>> {
+  proved require every time: Int {
+    is_in_one_step(@limit(:floor, time), floor) and is_in_one_step(@limit(:ceiling, time), ceiling)
+  }
+
   claim @gave_up_entries(old self, last, result)
   claim every side: Side, time: Int {
-    @limit(side, time) == if time <= last { 0 } else { (old self).limit(side, time) }
+    @limit(side, time)
+      == if time > last {
+        (old self).limit(side, time)
+      } else if side is :floor {
+        floor
+      } else {
+        ceiling
+      }
   }
 
   spec most = (old self).size() + 4
@@ -239,11 +249,11 @@ pub fn Ledger.close_up_to(edit self, last: Int) -> List<Entry<K>> {
   prove visits() <= 40 * (most - 3 - @size()) * bit_length(most)
 
   proof tree.bit_length_grows(@size() + 2, most)
-  @set_limit(Setting { side: :floor, first: Int.min_value(), last, total: 0 })
+  @set_limit(Setting { side: :floor, first: Int.min_value(), last, total: floor })
   prove visits() <= 40 * (1 + most - @size()) * bit_length(most)
 
   proof tree.bit_length_grows(@size() + 2, most)
-  @set_limit(Setting { side: :ceiling, first: Int.min_value(), last, total: 0 })
+  @set_limit(Setting { side: :ceiling, first: Int.min_value(), last, total: ceiling })
   closed
 }
 

@@ -40,10 +40,12 @@ test "a limit has the latest value that was set, and a step only where it change
   }
 }
 
-test "closing leaves no entry or step at the closed times" (
+test "closing leaves no entry at the closed times, and no step but to the given totals" (
   entries: List<(Day, Small)>,
   settings: List<(Side, Day, Day, Small)>,
   last: Day,
+  floor: Small,
+  ceiling: Small,
 ) {
   var ledger = Ledger<Int>.new()
   for key, (time, change) in entries { ledger.set(key, Dated { time, change }) }
@@ -52,11 +54,14 @@ test "closing leaves no entry or step at the closed times" (
   }
 
   before = ledger
-  expect ledger.close_up_to(last) == before.by_time.between(0, last)
+  expect ledger.close_up_to(last, floor, ceiling) == before.by_time.between(0, last)
   expect ledger.by_time.between(0, 3) == before.by_time.between(last + 1, 3)
   expect ledger.by_key == before.by_key.filter((_, dated) => dated.time > last)
-  expect ledger.steps.keys().all(((_, time)) => time > last)
+  expect ledger.steps.keys().all(((_, time)) => time > last or time == Int.min_value())
   for side in Side.all {
+    total = if side is :floor { floor } else { ceiling }
+    expect ledger.steps.has((side, Int.min_value())) == (total != 0)
+    expect ledger.limit_at(side, last) == total
     for time in last + 1..=4 {
       expect ledger.limit_at(side, time) == before.limit_at(side, time)
     }

@@ -414,46 +414,38 @@ pub fn Plan.check(self, edits: [Edit<K>]) fails Refusal<K> {
 
 // Closes the plan up to a time, including it, and hands back the entries until then, in order of
 // time and then of key. The level at that time becomes the opening level, and the closed times go
-// back to the limits that the plan was made with. So it's refused if that level is outside those.
-pub fn Plan.close_up_to(edit self, last: Int) -> List<Entry<K>> fails Refusal<K> {
+// back to the limits that the plan was made with. If that level is past one of those, they keep the
+// value that this limit had at that time instead.
+pub fn Plan.close_up_to(edit self, last: Int) -> List<Entry<K>> {
   claim never panics except ["deep recursion"]
   claim terminates
   claim tree.visits() <= @max_closing_visits(old self)
-  claim succeeds == @limits.allows((old self).level(last))
-  claim if fails refusal { (old self).explains_closing(last, refusal) }
-  claim if succeeds { @opening == (old self).level(last) }
-  claim if succeeds {
-    every time: Int { @level(time) == (old self).level(max(time, last)) }
+  claim @opening == (old self).level(last)
+  claim every time: Int { @level(time) == (old self).level(max(time, last)) }
+  claim every side: Side, time: Int {
+    @limit(side, time)
+      == if time <= last {
+        (old self).closed_limit(side, last)
+      } else {
+        (old self).limit(side, time)
+      }
   }
 
-  claim if succeeds {
-    every side: Side, time: Int {
-      @limit(side, time)
-        == if time <= last { @first_limit(side) } else { (old self).limit(side, time) }
-    }
+  claim every key: K {
+    @get(key) == if (old self).get(key) is some(entry) and entry.time > last { entry } else { none }
   }
 
-  claim if succeeds {
-    every key: K {
-      @get(key)
-        == if (old self).get(key) is some(entry) and entry.time > last { entry } else { none }
-    }
-  }
-
-  claim if succeeds {
-    tree.is_in_order(result) and every entry: Entry<K> {
-      result.has(entry) == ((old self).get(entry.key) == entry and entry.time <= last)
-    }
+  claim tree.is_in_order(result) and every entry: Entry<K> {
+    result.has(entry) == ((old self).get(entry.key) == entry and entry.time <= last)
   }
 
   proof tree.bit_length_grows(@ledger.size(), @ledger.size() + 4)
-  (time, level) = (Int.min_value(), @level_at(last))
-  Limits { floor, ceiling } = @limits
-  if level < floor { fail :below_floor(Breach { time, level, limit: floor }) }
-  if level > ceiling { fail :above_ceiling(Breach { time, level, limit: ceiling }) }
+  level = @level_at(last)
+  floor = if level < @limits.floor { @ledger.limit_at(:floor, last) } else { 0 }
+  ceiling = if level > @limits.ceiling { @ledger.limit_at(:ceiling, last) } else { 0 }
 
   @opening = level
-  @ledger.close_up_to(last)
+  @ledger.close_up_to(last, floor, ceiling)
 }
 
 // The entries are in order of time and then of key, and the stretches cover all time, in order.

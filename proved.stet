@@ -159,7 +159,7 @@ pub fn a_reserve_lets_no_more_in(
   plan.largest_deposit(time) == before
 }
 
-// Closing the past, or failing to, changes nothing that a planner can ask about a later time.
+// Closing the past changes nothing that a planner can ask about a later time.
 pub fn closing_keeps_the_future(
   edit plan: Plan<Text>,
   last: Int,
@@ -169,7 +169,16 @@ pub fn closing_keeps_the_future(
   claim if time > last { result }
 
   before = plan
-  _ = plan.close_up_to(last) catch _ { [] }
+  _ = plan.close_up_to(last)
+  prove if time > last {
+    plan.largest_withdrawal(time) == before.largest_withdrawal(time)
+  }
+
+  prove if time > last { plan.largest_deposit(time) == before.largest_deposit(time) }
+  prove if time > last {
+    plan.earliest_fit(change, time) == before.earliest_fit(change, time)
+  }
+
   plan.level_at(time) == before.level_at(time)
     and plan.limits_at(time) == before.limits_at(time)
     and plan.largest_withdrawal(time) == before.largest_withdrawal(time)
@@ -182,7 +191,7 @@ pub fn closing_loses_no_entry(edit plan: Plan<Text>, last: Int, entry: Entry<Tex
   claim result
 
   was_held = plan.get(entry.key) == entry
-  archive = plan.close_up_to(last) catch _ { [] }
+  archive = plan.close_up_to(last)
   is_held = plan.get(entry.key) == entry
   if was_held { archive.has(entry) != is_held } else { not archive.has(entry) and not is_held }
 }
@@ -194,16 +203,6 @@ pub fn any_plan_closes(edit plan: Plan<Text>, last: Int, time: Int) -> Bool {
   _ = plan.close_up_to(last)
   in_force = plan.limits_at(time)
   in_force.floor <= plan.level_at(time) <= in_force.ceiling
-}
-
-// Nobody's nightly closing is refused unless they've loosened a limit at that time.
-pub fn closing_works_unless_a_limit_is_looser(edit plan: Plan<Text>, last: Int) -> Bool {
-  claim result
-
-  in_force = plan.limits_at(last)
-  is_looser = in_force.floor < plan.limits.floor or in_force.ceiling > plan.limits.ceiling
-  _ = plan.close_up_to(last) catch _ { return is_looser }
-  true
 }
 
 // Saving and loading any plan works, and gives the same plan.
@@ -316,7 +315,7 @@ pub fn apply_with_record_keys(edit plan: Plan<OrderLine>, edits: [Edit<OrderLine
 }
 
 pub fn close_with_record_keys(edit plan: Plan<OrderLine>, last: Int) -> List<Entry<OrderLine>> {
-  claim succeeds == plan.limits.allows((old plan).level(last))
+  claim plan.opening == (old plan).level(last)
 
   plan.close_up_to(last)
 }

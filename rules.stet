@@ -181,13 +181,16 @@ spec fn Plan.is_first_breach(self, edits: [Edit<K>], side: Side, breach: Breach)
     }
 }
 
-// The refusal names the limit, of those that the plan was made with, that the level at `last` is
-// past. Closing would break it from the first possible time.
-pub spec fn Plan.explains_closing(self, last: Int, refusal: Refusal<K>) -> Bool {
-  breach_of(refusal) is some((side, breach))
-    and breach.time == Int.min_value()
-    and breach.level == @level(last)
-    and is_broken(side, breach, @limits.floor, @limits.ceiling)
+// The limit that the closed times get. It's the one that the plan was made with, unless the level
+// at `last` is past that.
+internal spec fn Plan.closed_limit(self, side: Side, last: Int) -> Int {
+  is_past = if side is :floor {
+    @level(last) < @limits.floor
+  } else {
+    @level(last) > @limits.ceiling
+  }
+
+  if is_past { @limit(side, last) } else { @first_limit(side) }
 }
 
 // The limit that a refusal names, and its breach.

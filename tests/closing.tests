@@ -81,27 +81,34 @@ test "a plan can be closed up to the first and the last possible times" {
   expect plan.limits_between(least, most) == [stretch(least, most, 100, 1000)]
 }
 
-test "closing is refused while the level is above the ceiling that the plan was made with" {
+test "a ceiling is kept if the level is one above the first, and not if it touches it" {
   var plan = tank()
   plan.apply([:set_ceiling(50, most, 1500), :add("rain", 50, 551), :add("leak", 60, -1)])
-  before = plan
-  expect plan.close_up_to(59) fails :above_ceiling(Breach { time: least, level: 1001, limit: 1000 })
-  expect_same(plan, before)
+  expect plan.close_up_to(59).size == 4
+  expect reloaded(plan).opening == 1001 and plan.limits_at(0).ceiling == 1500
 
-  // Only the level that's carried forward matters, and it may touch the ceiling.
-  expect plan.close_up_to(60).size == 5
-  expect reloaded(plan).opening == 1000
+  // Only the level that's carried forward matters.
+  expect plan.close_up_to(60).size == 1
+  expect reloaded(plan).opening == 1000 and plan.limits_at(0) == plan.limits
 }
 
-test "closing is refused while the level is below the floor that the plan was made with" {
+test "a floor is kept if the level is one below the first, and not if it touches it" {
   var plan = tank()
   plan.apply([:set_floor(50, most, 0), :add("drought", 50, -351), :add("shower", 60, 1)])
-  before = plan
-  expect plan.close_up_to(50) fails :below_floor(Breach { time: least, level: 99, limit: 100 })
-  expect_same(plan, before)
+  expect plan.close_up_to(50).size == 4
+  expect reloaded(plan).opening == 99 and plan.limits_at(0).floor == 0
 
-  expect plan.close_up_to(60).size == 5
-  expect reloaded(plan).opening == 100
+  expect plan.close_up_to(60).size == 1
+  expect reloaded(plan).opening == 100 and plan.limits_at(0) == plan.limits
+}
+
+test "a raised ceiling that the level doesn't need is forgotten at the closed times" {
+  var plan = tank()
+  plan.set_ceiling(50, most, 1500)
+  plan.add("rain", 50, 550)
+  _ = plan.close_up_to(50)
+  expect plan.opening == 1000
+  expect plan.limits_between(0, 60) == [stretch(0, 50, 100, 1000), stretch(51, 60, 100, 1500)]
 }
 
 test "an enlarged tank closes, and its closed times keep the higher ceiling" {
@@ -142,4 +149,37 @@ test "a lowered floor is kept while the ceiling goes back, until a later closing
   expect plan.close_up_to(61) == [Entry<Text> { key: "shower", time: 61, change: 300 }]
   expect plan.opening == 350
   expect plan.limits_between(least, most) == [stretch(least, most, 100, 1000)]
+}
+
+test "the ceiling that's kept is the closing time's, and it binds, saves and loads like any other" {
+  var plan = tank()
+  plan.apply([
+    :set_ceiling(50, 59, 1500),
+    :set_ceiling(60, 69, 1200),
+    :add("rain", 50, 650),
+    :add("leak", 70, -200),
+  ])
+  _ = plan.close_up_to(65)
+  expect plan.add("late", 3, 101) fails :above_ceiling(Breach { time: 3, level: 1201, limit: 1200 })
+  expect plan.set_ceiling(0, 10, 1000) fails :above_ceiling(Breach {
+    time: 0,
+    level: 1100,
+    limit: 1000,
+  })
+
+  for closed in [plan, reloaded(plan)] {
+    expect closed.opening == 1100 and closed.limits == tank().limits
+    expect closed.entries() == [Entry<Text> { key: "leak", time: 70, change: -200 }]
+    expect closed.limits_between(0, 80) == [stretch(0, 69, 100, 1200), stretch(70, 80, 100, 1000)]
+  }
+}
+
+test "a plan still loads once a setting has replaced the ceiling that its opening level needed" {
+  var plan = tank()
+  plan.apply([:set_ceiling(50, most, 1500), :add("rain", 50, 900)])
+  _ = plan.close_up_to(50)
+  plan.apply([:add("spill", least, -500), :set_ceiling(least, most, 1000)])
+  expect plan.opening == 1350
+    and plan.limits_between(least, most) == [stretch(least, most, 100, 1000)]
+  expect_same(reloaded(plan), plan)
 }

@@ -144,15 +144,25 @@ fn Model.first_breach(self) -> Refusal<Int>? {
   none
 }
 
-// What closing would leave, whether or not that's within its limits.
 fn Model.closed_up_to(self, day: Int) -> Model {
-  Model {
+  (level, in_force) = (@level_at(day), @limits_at(day))
+  var closed = Model {
     ..self,
-    opening: Int(@level_at(day)),
+    opening: Int(level),
     entries: @entries.filter(entry => entry.time > day),
     floors: later_parts(@floors, day),
     ceilings: later_parts(@ceilings, day),
   }
+
+  if level > @limits.ceiling {
+    closed.ceilings.push(Setting { first: least, last: day, value: in_force.ceiling })
+  }
+
+  if level < @limits.floor {
+    closed.floors.push(Setting { first: least, last: day, value: in_force.floor })
+  }
+
+  closed
 }
 
 fn later_parts(settings: [Setting], day: Int) -> List<Setting> {
@@ -233,19 +243,11 @@ fn expect_same(plan: Plan<Int>, model: Model, change: Amount) {
   }
 }
 
-// Closes both, unless that would break a limit, and returns whether it did.
-fn close_both(edit plan: Plan<Int>, edit model: Model, day: Int) -> Bool {
-  next = model.closed_up_to(day)
-  archive = plan.close_up_to(day) catch refusal {
-    expect next.first_breach() == refusal
-    return false
-  }
-
-  expect next.first_breach() is none
+fn close_both(edit plan: Plan<Int>, edit model: Model, day: Int) {
   past = model.entries.filter(entry => entry.time <= day)
-  expect archive == past.sorted_by(entry => (entry.time, entry.key))
-  model = next
-  true
+  expect plan.close_up_to(day) == past.sorted_by(entry => (entry.time, entry.key))
+  model = model.closed_up_to(day)
+  expect model.first_breach() is none
 }
 
 // Most batches are short, since a long random one nearly always misuses a key.
@@ -259,7 +261,7 @@ fn expect_agreement(limits: Limits, opening: Int, scale: Scale, steps: Steps, cl
   var model = Model { limits, opening, times: scale.times_to_try() }
   for day in closings {
     take_steps(edit plan, edit model, scale, steps)
-    _ = close_both(edit plan, edit model, scale.times[day])
+    close_both(edit plan, edit model, scale.times[day])
     expect_same(plan, model, 1)
     expect_same(reloaded(plan), model, -1)
   }
@@ -452,11 +454,11 @@ test "a long run with many stretches agrees with a plain list" {
 }
 
 // The limits that it's made with are tight, and settings often loosen them, so that some closings
-// are refused. A few edits are late, and fall in times that were closed.
+// keep a limit. A few edits are late, and fall in times that were closed.
 test "a plan that's closed every night agrees with a plain list" {
   set_time_limit(120s)
   limits = Limits { floor: -3, ceiling: 3 }
-  var plan = Plan<Int>.new(limits), rng = random.new(1), refused = 0
+  var plan = Plan<Int>.new(limits), rng = random.new(1), kept = 0
   var model = Model { limits, opening: 0, times: List.filled_by(70, day => day - 4) }
   for today in 0..50 {
     for _ in 0..20 {
@@ -471,10 +473,12 @@ test "a plan that's closed every night agrees with a plain list" {
       expect refusal_of(edit plan, [step]) == model.apply([step])
     }
 
-    if not close_both(edit plan, edit model, today) { refused += 1 }
+    close_both(edit plan, edit model, today)
+    if plan.limits_at(least) != limits { kept += 1 }
+    expect reloaded(plan).save() == plan.save()
     if today % 10 == 9 { expect_same(plan, model, rng.below(13) - 6) }
   }
 
-  expect 5 < refused < 45
+  expect 5 < kept < 45
   expect_same(reloaded(plan), model, 1)
 }
