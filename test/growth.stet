@@ -209,6 +209,22 @@ fn quickest_full_closing(size: Int) -> Duration {
   quickest
 }
 
+// The quickest time to save a plan and load it. A small one makes the trip many times.
+fn quickest_reloading(size: Int) -> Duration {
+  plan = plan_with_stretches(size)
+  var quickest = 24h
+  for _ in 0..3 {
+    start = Clock.monotonic()
+    for _ in 0..large_size / size {
+      if Plan<Int>.load(plan.save()).size() != size { panic("wrong answer from loading") }
+    }
+
+    quickest = min(quickest, Clock.monotonic() - start)
+  }
+
+  quickest
+}
+
 // The order of a batch's times. Each way to sort them is slow for a different one.
 type Order = rising | falling | shuffled | tied
 
@@ -278,6 +294,7 @@ fn main() {
   )
 
   compare("closing it all", quickest_full_closing(small_size), quickest_full_closing(large_size))
+  compare("saving and loading", quickest_reloading(small_size), quickest_reloading(large_size))
 
   for order in Order.all {
     (small, large) = (order.quickest(small_size), order.quickest(large_size))

@@ -92,6 +92,22 @@ fn run_with_stretches(size: Int) {
   confirm(plan.limits_between(least, most).size == 1, "the limits that replaced them all")
 }
 
+// The tank is enlarged, and holds more than its first ceiling on every night that it's closed.
+fn run_enlarged(size: Int) {
+  Console.print("{size} nights in an enlarged tank")
+  var plan = Plan<Int>.new(limits, 500_000)
+  plan.apply([:set_ceiling(0, Int.max_value(), 2_000_000), :add(-1, 0, 1_000_000)])
+  for day in 0..size {
+    plan.add(day, day, if day % 2 == 0 { 1 } else { -1 })
+  }
+
+  timed("  close_up_to", size, day => confirm(not plan.close_up_to(day).is_empty(), "the night"))
+
+  saved = plan.save()
+  confirm(saved.entries.is_empty() and saved.stretches.size == 1, "what's left after closing")
+  confirm(Plan<Int>.load(saved).opening == 1_500_000 + size % 2, "the loaded opening level")
+}
+
 fn main() {
   size = match Env.args() {
     [text] => text.to_int() else panic("the argument is a number of entries")
@@ -101,4 +117,5 @@ fn main() {
   run(size, size)
   run(size, 3)
   run_with_stretches(size)
+  run_enlarged(size)
 }
