@@ -1,6 +1,7 @@
 // Plans for a water tank that holds 1,000 liters and usually has to keep 100 in reserve.
 
-import levels { Limits, Plan }
+import json
+import levels { Limits, Plan, Saved }
 
 fn print_plan(tank: Plan<Text>) {
   for entry in tank.entries() {
@@ -42,4 +43,9 @@ fn main() {
   archive = tank.close_up_to(25)
   Console.print("With {archive.size} entries archived, the tank opens at {tank.opening}:")
   print_plan(tank)
+
+  // The whole plan is saved as one value, and comes back the same.
+  text = json.encode(tank.save())
+  loaded = Plan<Text>.load(json.decode<Saved<Text>>(text))
+  Console.print("Saved and loaded, it holds {loaded.level_at(30)} on day 30")
 }

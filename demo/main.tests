@@ -24,6 +24,7 @@ test "the demo finds room for the pond" {
     With 3 entries archived, the tank opens at 650:
       day 28: barley -500, level 150
       day 30: second tanker 700, level 850
+    Saved and loaded, it holds 850 on day 30
 
     """
 }
