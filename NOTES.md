@@ -1,14 +1,7 @@
 # Notes
 
 ## Open questions
-- **What should closing do when the level then is outside the limits that the plan was made with?**
-  Say that a tank made with a ceiling of 1000 has it raised to 1500, and holds 1350 at time 50.
-  Closing up to 50 would give the closed times a level of 1350 under a ceiling of 1000. That breaks
-  rule 1, and the saved plan wouldn't load, since `Plan.new` refuses that opening level. The ticket
-  allows any time, but rule 1 outranks it, so for now just those closings are refused (rule 10).
-  A planner can still close up to any time when the level was within those limits. But one whose
-  level has left them for good can close no further. To allow that, the closed times would have to
-  keep a looser limit, or `plan.limits` would have to change.
+None.
 
 ## Rules that must always hold
 1. At every time, my level is within the limits in force then. Changes at the same time count
@@ -27,20 +20,19 @@
    before, and a search from a later time gives the same answer.
 9. When I close a plan, each entry that I had is either handed back to me once, or is still in the
    plan as it was.
-10. Closing is refused only if the level at that time is outside the limits that the plan was made
-    with. A refused closing changes nothing.
+10. I can close any plan up to any time.
+11. Whatever I've done to a plan, saving and loading it works, and gives me the same plan.
 
 ## Other rules
 - A time is any Int, in whatever unit the caller likes.
 - The level before the first entry is an opening level that the caller gives, and that only closing
-  changes. It has to be within the limits that the plan is made with.
+  changes. A new plan's has to be within the limits that it's made with.
 - Those limits are fixed. They apply wherever nothing was set, and setting a limit back to its first
   value leaves no trace of the earlier setting.
 - Closing up to a time includes that time. It hands back the entries until then, by time and then by
   key, and frees their keys. The level then becomes the opening level, and what was set for those
-  times is forgotten, even if no entry leaves.
+  times is forgotten, even if no entry leaves, apart from a limit that this level needs.
 - A plan doesn't remember that it was closed. Closed times can be edited, and closed again.
-- A refused closing names the first possible time, since every closed time would break the limit.
 - A batch isn't judged edit by edit. Only the plan that it leaves has to be within its limits, so a
   batch can swap two entries when neither could move alone. Where two of its settings of one limit
   overlap, the later one wins.
@@ -53,3 +45,7 @@
 - The first edit in a batch that misuses a key or has backward times is reported, ahead of any
   breach.
 - A level that would be both below the floor and above the ceiling is refused for the floor.
+- A saved value is loaded as one batch, of its entries and then its stretches. They may be in any
+  order, the later of two stretches wins, and the plan's own limits apply where there's none.
+- A saved opening level is judged only by the limits in force, so a breach may be at the first
+  possible time.
