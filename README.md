@@ -38,12 +38,13 @@ A time is an Int in any unit, such as a day's number or a Moment's `ms()`. The l
 
 | Call | What it does |
 |-|-|
-| `Plan<K>.new(limits, opening)` | Makes an empty plan. The opening level is 0 unless you give it, and has to be within the limits. Those stay in `plan.limits`, and apply wherever you set no others. |
+| `Plan<K>.new(limits, opening)` | Makes an empty plan. The opening level is 0 unless you give it, and has to be within the limits. Those stay in `plan.limits`, never change, and apply wherever you set no others. |
 | `add(key, time, change)`, `remove(key)`, `reschedule(key, time)` | Makes one edit, or refuses it. |
 | `set_floor(first, last, floor)`, `set_ceiling(first, last, ceiling)` | Replaces that limit from the first time to the last, including both, or refuses to. It may tighten or loosen it. For ever is until `Int.max_value()`. |
 | `apply(edits)` | Makes a whole batch of those five edits, or none of it. Only the plan that it leaves has to be within its limits. Where settings overlap, the later one wins. |
 | `check(edits)` | Fails as `apply` would, and changes nothing. |
-| `close_up_to(time)` | Takes out the entries at or before that time, and returns them by time and then by key. The level then becomes `plan.opening`, and the closed times go back to `plan.limits`. It's refused if that level is outside those. |
+| `close_up_to(time)` | Takes out the entries at or before that time, and returns them by time and then by key. The level then becomes `plan.opening`, and the closed times go back to `plan.limits`, unless that level needs a looser one. It's never refused. |
+| `save()`, `Plan<K>.load(saved)` | Returns the whole plan as one `Saved<K>` value, and makes the same plan from it again. |
 | `largest_withdrawal(time)`, `largest_deposit(time)` | Returns the most that a new entry could take out, or put in, at that time. |
 | `earliest_fit(change, from)` | Returns the first time, from `from` on, at which that change would be accepted, or none. A withdrawal is negative. |
 | `level_at(time)`, `get(key)`, `size()` | Reads the plan. |
@@ -52,32 +53,57 @@ A time is an Int in any unit, such as a day's number or a Moment's `ms()`. The l
 | `limits_between(from, to)` | Lists the limits in order, as `Stretch { first, last, floor, ceiling }`. The stretches cover exactly that range, and neighbors differ in a limit. A backward range has none. |
 
 A refused edit fails with a `Refusal`:
-- `:below_floor(breach)` or `:above_ceiling(breach)` has the first `breach.time` at which a limit would break, which may have no entry, and the `breach.level` and `breach.limit` there. A level that's past both limits is refused for the floor.
+- `:below_floor(breach)` or `:above_ceiling(breach)` has the first `breach.time` at which a limit would break, which may have no entry, and the `breach.level` and `breach.limit` there. A level that's past both limits is refused for the floor. The time is `Int.min_value()` if the limit would be broken from the start, so use `Moment.checked_from_ms` to show it as a date.
 - `:duplicate_key(key)`, `:unknown_key(key)` or `:backward_times(first, last)` is for the first such edit in a batch, and comes ahead of any breach.
 
-Closing keeps a plan small, and changes no level, limit or search at a later time. The keys that leave are free to use again. Closed times aren't locked, so you can edit them, and close the plan again up to any time.
+An edit of an entry, a search or `limits_at` takes O(log n) time for n entries and stretches (amortized for an edit). A setting adds that much for each stretch that it covers, however many entries it covers, closing for each entry and stretch that goes, and a batch, a listing, `save` or `load` for each of its items. With a million entries in random order, and as many stretches, we measured a few microseconds a call.
 
-**Closing can be refused if you've loosened a limit.** If a tank that was made with a ceiling of 1000 now holds 1350 under a higher one, the closed times would be over their ceiling, and the saved plan wouldn't load. So the call fails with `:above_ceiling` or `:below_floor`, whose breach is at `Int.min_value()`, and changes nothing. You can still close up to any time when the level is within `plan.limits`.
+## Closing
+Closing keeps a plan small, and changes no level, limit or search at a later time. The keys that leave are free to use again.
 
-To save a plan, keep its `limits`, its `opening` (which closing changes), its `entries()` and the stretches from `limits_between(Int.min_value(), Int.max_value())`. To load it, put the entries and the stretches in one batch, since they might not be accepted one at a time:
+If the level at the closing time is above the ceiling that the plan was made with, all the closed times get the ceiling that was in force at the closing time, and likewise for the floor. So a tank that was made with a ceiling of 1000, and holds 1350 under one of 1500, has an opening level of 1350 and a ceiling of 1500 at the closed times. That's a setting like any other, which a later setting or closing replaces.
+
+**Closed times no longer show their history, and the plan doesn't remember how far it was closed.** They all have the level that was carried forward, and edits and searches go by that. Say that a tank held 250 at time 15 and 950 at time 20. After closing up to 20, the level at 15 reads 950, and a late -300 at 15 is accepted. If that matters, keep the closing time yourself and refuse edits up to it, and read the past from the entries that were handed back.
+
+## Saving and loading
+Save the whole plan each time, as one value:
 
 ```stet
-import planning/levels { Edit, Entry, Limits, Plan, Stretch }
+import json
+import planning/levels { Plan, Saved }
 
-fn load(limits: Limits, opening: Int, entries: [Entry<Text>], stretches: [Stretch]) -> Plan<Text> {
-  var edits = entries.map(entry => Edit<Text>.add(entry.key, entry.time, entry.change))
-  for stretch in stretches {
-    edits.push(:set_floor(stretch.first, stretch.last, stretch.floor))
-    edits.push(:set_ceiling(stretch.first, stretch.last, stretch.ceiling))
-  }
+fn to_json(plan: Plan<Text>) -> Text { json.encode(plan.save()) }
 
-  var plan = Plan<Text>.new(limits, opening)
-  plan.apply(edits)
-  plan
-}
+fn from_json(text: Str) -> Plan<Text> { Plan<Text>.load(json.decode<Saved<Text>>(text)) }
 ```
 
-An edit of an entry, a search or `limits_at` takes O(log n) time for n entries and stretches (amortized for an edit). A setting adds that much for each stretch that it covers, however many entries it covers, closing for each entry and stretch that goes, and a batch or a listing for each of its items. With a million entries in random order, and as many stretches, we measured a few microseconds a call.
+You can read or build a `Saved { limits, opening, entries, stretches }`, and write it as JSON if its keys can be. Its `limits` are those that the plan was made with. A stretch is a `SavedStretch { first, last, floor, ceiling }`, whose `first` is none if it's from the first possible time, and whose `last` is none if it's for ever. In JSON a none is left out, and a change is written in quotes, and read with or without them.
+
+**The JSON survives a browser, or any tool that keeps numbers as doubles, if every number that you gave is within ±10^15.** Settings from the first possible time, or for ever, are fine too. Any other number beyond that, such as a time in nanoseconds or a ceiling of `Int.max_value()`, may come back rounded, or fail to be read.
+
+An altered value that repeats a key, has a backward stretch or breaks a limit fails with a `Refusal`, as a batch would. It fails with `BadOpening` if its `limits` have the floor above the ceiling.
+
+A plan that was saved in four pieces still loads as it did, by `Plan<K>.new(limits, opening)` and one batch of its entries and stretches. But move to `save`: an opening level from before a closing silently gives wrong levels, and `new` refuses one that closing has taken outside the limits.
+
+## Holding a plan in a server
+**A copy of a plan takes O(n) time and memory,** for all of its entries and stretches. `shared_state` copies each row that it edits, so with a plan as a row, one addition took 25 ms at 365,000 entries, and 0.014 ms at 1,000. Keeping a copy for undo, or calling `save` after each edit, costs O(n) too.
+
+So keep the plan behind a lock, and edit it in place, which takes a few microseconds at that size:
+
+```stet
+import planning/levels { Plan }
+
+type Reservoir { plan: Plan<Text> }
+
+fn Reservoir.draw(edit self, key: Text, day: Int, amount: u32) -> Bool {
+  @plan.add(key, day, -Int(amount)) catch _ { return false }
+  true
+}
+
+locked port Water = Reservoir { draw }
+```
+
+Serve inside `with Water = Reservoir { plan } { … }`, and have its methods return answers, and not the plan. A refused edit changes nothing, so you need no copy to go back to. A panic in a method that edits ends the server, so check your input before the call.
 
 ## What's proved
 These hold for every plan, time and amount.
@@ -97,11 +123,13 @@ These hold for every plan, time and amount.
 - `limits_at` and `limits_between` give the limits in force. The stretches cover exactly the range, in order, and neighbors differ.
 
 **Closing and saving**
-- Closing is refused exactly when the level at that time is outside the limits that the plan was made with. The refusal names the limit and the level, and changes nothing.
+- Any plan can be closed up to any time, and its level is then within its limits at every time.
 - Closing hands back exactly the entries at or before its time, once each and in order, and leaves the others as they were.
-- The level at that time becomes the opening level. All the closed times then have that level, and the limits that the plan was made with.
+- The level at that time becomes the opening level. All the closed times then have that level. They have each limit that the plan was made with, or if the level is past it, the one that was in force at the closing time.
 - Every later time keeps its level, its limits, its largest withdrawal and deposit, and its earliest fit.
-- Loading a saved plan, as described above, always succeeds and gives the same entries, levels and limits. Storing the four values and reading them back is up to you.
+- Loading what `save` returned always succeeds, and gives the same `limits`, opening level and entries, and the same level and limits at every time. Writing it as JSON and reading it back is only tested.
+- Any other value is refused exactly when it repeats a key, has a backward stretch, breaks a limit or has `limits` whose floor is above the ceiling. The refusal names such a key, stretch or limits, or the first time that breaks a limit. Otherwise the plan has just that value's entries, levels and limits.
+- Loading four pieces that were read at one moment gives the same entries, levels and limits, if the opening level is within `plan.limits`.
 
 **Crashes and work**
 - No call of a plan panics, overflows or runs forever.
@@ -110,14 +138,16 @@ These hold for every plan, time and amount.
 - Closing visits O(log n) nodes, and as many again for each node that goes. So does a listing, for each item that it lists. If the limits never change, `entries_between` visits just one more node for each entry.
 
 ## Where the proofs stop
-- **Running time is only tested,** with Int keys. The proofs count the visits that the tree's code marks, and no other work, such as looking up keys, sorting a batch or making copies. They put no limit on a setting, or on a batch that has one.
+- **Running time is only tested,** with Int keys. The proofs count the visits that the tree's code marks, and no other work, such as looking up keys, sorting a batch or making copies. They put no limit on a setting, on a batch that has one, or on `save` and `load`.
 - They're checked with Text keys, and most with Int keys too. Your release proves some of them again for your type of key. That has worked for every type that we've tried, except `()`.
 - They don't cover running out of memory or stack, though the recursion only goes as deep as the tree. So a program that says `must not panic` can't be released with this package. One that says `must only panic explicitly` can.
 - An i128 that's too large to be an `Amount` panics where you pass it. That's checked at run time.
 - The wording of messages is only tested.
 
 ## What's tested
-- tests/model.tests compares plans with a plain list of entries and settings, before and after closing, saving and loading them. It uses small numbers, numbers at the ends of their ranges, and generated ones.
-- tests/limits.tests has worked examples of limits that change, and tests/closing.tests has those of closing.
-- test/growth.stet fails if a call is far slower on a large plan than on a small one. Its plans touch their limits, one has 100,000 stretches, and its listings are short. It also compares large batches with small ones, with their times in several orders, and with settings that overlap, and large closings with small ones.
+- tests/model.tests compares plans with a plain list of entries and settings, before and after closing, saving and loading them. It uses small numbers, numbers at the ends of their ranges, and generated ones. It also loads values that no plan saved.
+- tests/limits.tests has worked examples of limits that change, tests/closing.tests of closing, and tests/saved.tests of saving.
+- tests/doubles.tests passes generated plans, with numbers within ±10^15, through JSON whose numbers are rounded to doubles.
+- tests/sharing.tests has several callers draw at once on a plan that's behind a lock.
+- test/growth.stet fails if a call is far slower on a large plan than on a small one. Its plans touch their limits, one has 100,000 stretches, and its listings are short. It also compares large batches with small ones, with their times in several orders, and with settings that overlap, and large closings and loads with small ones.
 - test/scale.stet runs plans of 200,000 entries, one with as many stretches, and prints how long the calls take.
