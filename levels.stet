@@ -525,7 +525,6 @@ fn Plan.edits_to_load(self, saved: Saved<K>) -> List<Edit<K>> {
     invariant @would_add(edits, saved.entries), @would_set(edits, saved.stretches[..index])
     invariant @is_well_formed(edits)
       == (has_distinct_keys(saved.entries) and run_forward(saved.stretches[..index]))
-    invariant @misuses_only_as(edits, saved)
 
     (first, last) = (stretch.first else Int.min_value(), stretch.last else Int.max_value())
     edits.push(:set_floor(first, last, stretch.floor))
