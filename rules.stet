@@ -305,8 +305,8 @@ pub spec fn Saved.is_acceptable(self) -> Bool {
   @is_well_formed() and every time: Int { @holds_at(time) }
 }
 
-// The refusal names a key that's repeated, or else a backward stretch, or else the first time that
-// breaks a limit.
+// The refusal names a repeated key or a backward stretch. If there's neither, it names the first
+// time that breaks a limit.
 pub spec fn Saved.explains(self, refusal: Refusal<K>) -> Bool {
   if breach_of(refusal) is some((side, breach)) {
     return @is_well_formed()
@@ -331,6 +331,7 @@ spec fn Saved.is_misused_as(self, refusal: Refusal<K>) -> Bool {
   }
 }
 
+// The plan has no entries, though limits may have been set.
 spec fn Plan.is_blank(self) -> Bool {
   (every key: K { @get(key) is none }) and every time: Int { @level(time) == @opening }
 }
