@@ -183,3 +183,45 @@ test "a plan still loads once a setting has replaced the ceiling that its openin
     and plan.limits_between(least, most) == [stretch(least, most, 100, 1000)]
   expect_same(reloaded(plan), plan)
 }
+
+test "closing an earlier time again drops the kept ceiling, once the level no longer needs it" {
+  var plan = tank()
+  plan.set_ceiling(50, most, 1500)
+  plan.add("rain", 50, 900)
+  _ = plan.close_up_to(50)
+  plan.add("late", 3, -400)
+  expect plan.close_up_to(10) == [Entry<Text> { key: "late", time: 3, change: -400 }]
+  expect plan.opening == 950
+  expect plan.limits_between(least, most)
+    == [stretch(least, 10, 100, 1000), stretch(11, most, 100, 1500)]
+  expect plan.largest_deposit(10) == 50 and plan.largest_deposit(11) == 550
+}
+
+test "one closing keeps a ceiling, and the next keeps a floor in its place" {
+  var plan = tank()
+  plan.apply([
+    :set_ceiling(50, 59, 1500),
+    :set_floor(60, 69, 0),
+    :add("rain", 50, 900),
+    :add("burst", 60, -1320),
+    :add("refill", 70, 400),
+  ])
+  _ = plan.close_up_to(55)
+  expect plan.opening == 1350
+  expect plan.limits_between(least, most)
+    == [stretch(least, 59, 100, 1500), stretch(60, 69, 0, 1000), stretch(70, most, 100, 1000)]
+
+  expect plan.close_up_to(60) == [Entry<Text> { key: "burst", time: 60, change: -1320 }]
+  expect plan.opening == 30
+  expect plan.limits_between(least, most)
+    == [stretch(least, 69, 0, 1000), stretch(70, most, 100, 1000)]
+}
+
+test "closing just the first possible time keeps the ceiling that its level needs" {
+  var plan = tank()
+  plan.apply([:set_ceiling(least, 11, 1400), :add("spring", least, 700), :add("spill", 12, -700)])
+  expect plan.close_up_to(least) == [Entry<Text> { key: "spring", time: least, change: 700 }]
+  expect plan.opening == 1300 and plan.level_at(12) == 250
+  expect plan.limits_between(least, most)
+    == [stretch(least, 11, 100, 1400), stretch(12, most, 100, 1000)]
+}

@@ -1,7 +1,7 @@
 // Worked examples of saving a plan and loading it.
 
 import json
-import levels { BadOpening, Breach, Limits, Plan, SavedStretch }
+import levels { BadOpening, Breach, Entry, Limits, Plan, Saved, SavedStretch }
 import ./saving { reloaded_through_doubles }
 import ./tank { barley, least, most, stretch, tank }
 
@@ -81,4 +81,49 @@ test "settings from the first possible time and for ever are written with no suc
   expect loaded.entries() == tank().entries()
   expect loaded.limits_between(least, most)
     == [stretch(least, 5, 50, 1000), stretch(6, 49, 100, 1000), stretch(50, most, 100, 1500)]
+}
+
+// The tank, with its entries out of order, its changes without quotes, and no stretch.
+const handwritten = `{"limits":{"floor":100,"ceiling":1000},"opening":600,`
+  + `"entries":[{"key":"barley","time":28,"change":-500},{"key":"tanker","time":20,"change":700},`
+  + `{"key":"orchard","time":12,"change":-350}],"stretches":[]}`
+
+test "JSON that was written by hand loads" {
+  expect Plan<Text>.load(json.decode<Saved<Text>>(handwritten)).save() == tank().save()
+}
+
+test "JSON isn't read if a change is too large, or a number has an exponent" {
+  (number, rewritten) = each(("-500", `"18446744073709551617"`), ("1000", "1e3"), ("1000", "1.0E7"))
+  expect json.decode<Saved<Text>>(handwritten.replace(number, rewritten)) fails json.Error { .. }
+}
+
+test "a value is refused for its own limits, then a key, then a stretch, and then a breach" {
+  pond = Entry<Text> { key: "pond", time: 2, change: -900 }
+  var saved = Saved<Text> {
+    limits: Limits { floor: 1000, ceiling: 100 },
+    opening: 600,
+    entries: [pond, pond],
+    stretches: [SavedStretch { first: 9, last: 8, floor: 0, ceiling: 1000 }],
+  }
+
+  expect Plan<Text>.load(saved) fails BadOpening { opening: 600, .. }
+  saved.limits = Limits { floor: 100, ceiling: 1000 }
+  expect Plan<Text>.load(saved) fails :duplicate_key("pond")
+  saved.entries = [pond]
+  expect Plan<Text>.load(saved) fails :backward_times(9, 8)
+  saved.stretches = []
+  expect Plan<Text>.load(saved) fails :below_floor(Breach { time: 2, level: -300, limit: 100 })
+}
+
+test "a loaded plan works like any other, and shares nothing with the first or the saved value" {
+  var plan = tank()
+  plan.set_floor(30, 40, 400)
+  saved = plan.save()
+
+  var loaded = Plan<Text>.load(saved)
+  expect loaded.add("tanker", 50, 0) fails :duplicate_key("tanker")
+  expect loaded.largest_withdrawal(20) == 50 and loaded.earliest_fit(-300, 0) == 41
+  loaded.remove("barley")
+  expect loaded.largest_withdrawal(20) == 550
+  expect plan.largest_withdrawal(20) == 50 and saved.entries.size == 3
 }
