@@ -37,15 +37,15 @@ pub fn first_breach<K: Ordered + Copy + Owned>(
     moved_by(shifts, track, time) == moved_by(unsorted, track, time)
   }
 
-  // Between one shift and the next, each track moves by the same offset.
-  var offset = Totals {}
+  // Between one shift and the next, each track moves by the same amount.
+  var so_far = Totals {}
   for index, shift in shifts {
-    // The offset is the sum of the shifts so far, and no breach comes before the next one.
+    // That is the sum of the shifts so far, and no breach comes before the next one.
     invariant every track: Track {
-      offset.get(track) == shifts[..index].sum(done => done.amount_on(track))
+      so_far.get(track) == shifts[..index].sum(done => done.amount_on(track))
     }
 
-    invariant offset.is_within(index * max_change)
+    invariant so_far.is_within(index * max_change)
     invariant visits() <= index * (1 + 4 * tree.height())
     invariant holds_until(
       tree,
@@ -54,7 +54,7 @@ pub fn first_breach<K: Ordered + Copy + Owned>(
       if index < shifts.size { shifts[index].time - 1 } else { Int.max_value() },
     )
 
-    offset = offset.moved(shift.track, shift.amount)
+    so_far = so_far.moved(shift.track, shift.amount)
     var until = Int.max_value()
     if shifts.get(index + 1) is some(next) {
       if next.time == shift.time { continue }
@@ -62,19 +62,19 @@ pub fn first_breach<K: Ordered + Copy + Owned>(
     }
 
     prove every track: Track, time: Int {
-      if shift.time <= time <= until { moved_by(shifts, track, time) == offset.get(track) }
+      if shift.time <= time <= until { moved_by(shifts, track, time) == so_far.get(track) }
     } by {
       is_prefix_sum(shifts, index + 1, track, time)
     }
 
-    if tree.first_outside(shift.time, until, allowed.minus(offset.reach())) is some(time) {
+    if tree.first_outside(shift.time, until, allowed.minus(so_far.reach())) is some(time) {
       held = Totals {
         level: tree.total_at(:level, time),
-        floor: tree.total_at(:limit(:floor), time),
-        ceiling: tree.total_at(:limit(:ceiling), time),
+        floor_offset: tree.total_at(:offset(:floor), time),
+        ceiling_offset: tree.total_at(:offset(:ceiling), time),
       }
 
-      return (time, held.plus(offset))
+      return (time, held.plus(so_far))
     }
   }
 
@@ -102,7 +102,7 @@ spec fn reach_after<K: Ordered + Copy + Owned>(
   side: Side,
   time: Int,
 ) -> Int {
-  tree.reach_at(side, time) + moved_by(shifts, :level, time) - moved_by(shifts, :limit(side), time)
+  tree.reach_at(side, time) + moved_by(shifts, :level, time) - moved_by(shifts, :offset(side), time)
 }
 
 // With the shifts, the reach is in the span up to and including a time.

@@ -16,8 +16,8 @@ fn total_at(changes: Changes, wanted: Track, time: Int) -> i128 {
 fn totals_at(changes: Changes, time: Int) -> Totals {
   Totals {
     level: total_at(changes, :level, time),
-    floor: total_at(changes, :limit(:floor), time),
-    ceiling: total_at(changes, :limit(:ceiling), time),
+    floor_offset: total_at(changes, :offset(:floor), time),
+    ceiling_offset: total_at(changes, :offset(:ceiling), time),
   }
 }
 
@@ -37,7 +37,8 @@ test "it finds the breach that a scan finds" (
 
   days = List.filled_by(6, time => (Int(time), totals_at(changes, time)))
   expected = days.first_where(((_, totals)) => {
-    totals.level < allowed.low + totals.floor or totals.level > allowed.high + totals.ceiling
+    totals.level < allowed.low + totals.floor_offset
+      or totals.level > allowed.high + totals.ceiling_offset
   })
 
   shifts = added.map(((track, time, amount)) => Shift { track, time, amount })

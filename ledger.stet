@@ -1,5 +1,5 @@
-// A plan's entries and the steps in its limits, kept both in maps and by time. It doesn't judge
-// whether the level is within the limits.
+// A plan's entries and the steps in its limits, kept both in maps and by time. It knows each limit
+// only as an offset (see offsets.stet), and doesn't judge whether the level is within the limits.
 
 import ./forecast { Shift, moved_by }
 import ./tracks { Side }
@@ -8,8 +8,8 @@ import ./tree { Amount, Entry, Item, Tree, bit_length, max_change, visits }
 // An entry without its key.
 pub data Dated { time: Int, change: Amount }
 
-// Gives a limit's running total a value from one time to another, including both.
-pub data Setting { side: Side, first: Int, last: Int, total: Amount } where first <= last
+// Gives a limit an offset from one time to another, including both.
+pub data Setting { side: Side, first: Int, last: Int, offset: Amount } where first <= last
 
 pub type Ledger<K: Key + Ordered + Copy + Owned> {
   pub readonly by_key: Map<K, Dated>,
@@ -46,7 +46,7 @@ pub fn Ledger.shifts(self, draft: Draft<K>) -> List<Shift> {
     moved_by(result, :level, time) == @moved_by_draft(draft, time)
   }
 
-  claim every side: Side, time: Int { moved_by(result, :limit(side), time) == 0 }
+  claim every side: Side, time: Int { moved_by(result, :offset(side), time) == 0 }
   claim result.size <= 2 * draft.size
 
   var shifts = List<Shift>()
@@ -58,7 +58,7 @@ pub fn Ledger.shifts(self, draft: Draft<K>) -> List<Shift> {
         == @moved_by_draft(draft, time)
     }
 
-    invariant every side: Side, time: Int { moved_by(shifts, :limit(side), time) == 0 }
+    invariant every side: Side, time: Int { moved_by(shifts, :offset(side), time) == 0 }
     invariant shifts.size <= 2 * (draft.size - _rest.size())
 
     if @by_key.get(key) is some(before) {
@@ -79,7 +79,7 @@ pub fn Ledger.commit(edit self, draft: Draft<K>) {
     @sum_at(time) == (old self).sum_at(time) + (old self).moved_by_draft(draft, time)
   }
 
-  claim @keeps_limits(old self)
+  claim @keeps_offsets(old self)
 
   spec most = (old self).size() + draft.size
   claim visits() <= 36 * draft.size * bit_length(most)
@@ -104,7 +104,7 @@ fn Ledger.set(edit self, key: K, dated: Dated?) {
     @sum_at(time) == (old self).sum_at(time) + (old self).moved_by_entry(key, dated, time)
   }
 
-  claim @keeps_limits(old self)
+  claim @keeps_offsets(old self)
   claim visits() <= 36 * bit_length((old self).size()), @size() <= (old self).size() + 1
 
   if @by_key.swap_remove(key) is some(before) { @by_time.remove(before.item(key)) }
@@ -116,15 +116,15 @@ fn Ledger.set(edit self, key: K, dated: Dated?) {
   proof tree.balance_keeps_it_shallow(@by_time)
 }
 
-pub fn Ledger.limit_at(self, side: Side, time: Int) -> i128 {
-  @by_time.total_at(:limit(side), time)
+pub fn Ledger.offset_at(self, side: Side, time: Int) -> i128 {
+  @by_time.total_at(:offset(side), time)
 }
 
 // The last time before a limit next changes.
 pub fn Ledger.end_of_stretch(self, side: Side, from: Int) -> Int {
   claim result >= from
-  claim every time in from..=result { @limit(side, time) == @limit(side, from) }
-  claim result == Int.max_value() or @limit(side, result + 1) != @limit(side, from)
+  claim every time in from..=result { @offset(side, time) == @offset(side, from) }
+  claim result == Int.max_value() or @offset(side, result + 1) != @offset(side, from)
   claim visits() <= 2 * @by_time.height()
 
   step = @by_time.next_step(side, from) else return Int.max_value()
@@ -133,55 +133,57 @@ pub fn Ledger.end_of_stretch(self, side: Side, from: Int) -> Int {
 }
 
 // Makes the settings in order, so that a later one wins.
-pub fn Ledger.set_limits(edit self, settings: [Setting]) {
+pub fn Ledger.set_offsets(edit self, settings: [Setting]) {
   proved require @can_take(settings)
   claim identical(@by_key, old @by_key)
   claim every side: Side, time: Int {
-    @limit(side, time)
-      == (old self).limit(side, time) + (old self).moved_by_settings(settings, side, time)
+    @offset(side, time)
+      == (old self).offset(side, time) + (old self).moved_by_settings(settings, side, time)
   }
 
   claim if settings.is_empty() { visits() == 0 }
 
   for index, setting in settings {
     invariant every side: Side, time: Int {
-      @limit(side, time)
-        == (old self).limit(side, time)
+      @offset(side, time)
+        == (old self).offset(side, time)
           + (old self).moved_by_settings(settings[..index], side, time)
     }
 
-    @set_limit(setting)
+    @set_offset(setting)
   }
 }
 
-pub fn Ledger.set_limit(edit self, setting: Setting) {
-  proved require every time: Int { is_in_one_step(@limit(setting.side, time), setting.total) }
+pub fn Ledger.set_offset(edit self, setting: Setting) {
+  proved require every time: Int { is_in_one_step(@offset(setting.side, time), setting.offset) }
   claim identical(@by_key, old @by_key)
   claim every side: Side, time: Int {
-    @limit(side, time)
-      == if setting.covers(side, time) { setting.total } else { (old self).limit(side, time) }
+    @offset(side, time)
+      == if setting.covers(side, time) { setting.offset } else { (old self).offset(side, time) }
   }
 
   // It adds two steps at most, and then takes out those in between.
   spec most = (old self).size() + 2
   claim @size() <= most, visits() <= 40 * (2 + most - @size()) * bit_length(most)
 
-  Setting { side, first, last, total } = setting
+  Setting { side, first, last, offset } = setting
   proof tree.bit_length_grows(@size(), most)
-  if last < Int.max_value() { @set_step(side, last + 1, @limit_at(side, last + 1) - total) }
+  if last < Int.max_value() {
+    @set_step(side, last + 1, @offset_at(side, last + 1) - offset)
+  }
 
   proof tree.bit_length_grows(@size(), most)
-  before = if first > Int.min_value() { @limit_at(side, first - 1) } else { 0 }
-  @set_step(side, first, total - before)
+  before = if first > Int.min_value() { @offset_at(side, first - 1) } else { 0 }
+  @set_step(side, first, offset - before)
 
   proof tree.bit_length_grows(@size(), most)
   while @by_time.next_step(side, first) is some(step) and step.time <= last {
     // Later times are out by as much as `last` is, until the steps in between are gone.
-    invariant identical(@by_key, old @by_key), @limit(side, first) == total
+    invariant identical(@by_key, old @by_key), @offset(side, first) == offset
     invariant every other: Side, time: Int {
       if not setting.covers(other, time) {
-        @limit(other, time) - (old self).limit(other, time)
-          == if other == side and time > last { @limit(side, last) - total } else { 0 }
+        @offset(other, time) - (old self).offset(other, time)
+          == if other == side and time > last { @offset(side, last) - offset } else { 0 }
       }
     }
 
@@ -196,11 +198,11 @@ pub fn Ledger.set_limit(edit self, setting: Setting) {
 
 // Gives a limit a step at a time, in place of any that it had. That moves it at all later times.
 fn Ledger.set_step(edit self, side: Side, time: Int, change: Amount) {
-  spec was = (old self).limit(side, time) - (old @by_time).sum_before(:limit(side), time)
+  spec was = (old self).offset(side, time) - (old @by_time).sum_before(:offset(side), time)
   claim identical(@by_key, old @by_key)
   claim every other: Side, at: Int {
-    @limit(other, at)
-      == (old self).limit(other, at) + if other == side and at >= time { change - was } else { 0 }
+    @offset(other, at)
+      == (old self).offset(other, at) + if other == side and at >= time { change - was } else { 0 }
   }
 
   claim if change == 0 and (old @steps).has((side, time)) { @steps.size < (old @steps).size }
@@ -222,22 +224,28 @@ fn Ledger.set_step(edit self, side: Side, time: Int, change: Amount) {
   proof tree.balance_keeps_it_shallow(@by_time)
 }
 
-// Takes out the entries at or before a time, and returns them in order. Each limit's total becomes
-// the given one until then, and stays as it was afterward.
-pub fn Ledger.close_up_to(edit self, last: Int, floor: Amount, ceiling: Amount) -> List<Entry<K>> {
+// Takes out the entries at or before a time, and returns them in order. Each limit gets the
+// given offset until then, and stays as it was afterward.
+pub fn Ledger.close_up_to(
+  edit self,
+  last: Int,
+  floor_offset: Amount,
+  ceiling_offset: Amount,
+) -> List<Entry<K>> {
   proved require every time: Int {
-    is_in_one_step(@limit(:floor, time), floor) and is_in_one_step(@limit(:ceiling, time), ceiling)
+    is_in_one_step(@offset(:floor, time), floor_offset)
+      and is_in_one_step(@offset(:ceiling, time), ceiling_offset)
   }
 
   claim @gave_up_entries(old self, last, result)
   claim every side: Side, time: Int {
-    @limit(side, time)
+    @offset(side, time)
       == if time > last {
-        (old self).limit(side, time)
+        (old self).offset(side, time)
       } else if side is :floor {
-        floor
+        floor_offset
       } else {
-        ceiling
+        ceiling_offset
       }
   }
 
@@ -249,23 +257,23 @@ pub fn Ledger.close_up_to(edit self, last: Int, floor: Amount, ceiling: Amount) 
   prove visits() <= 40 * (most - 3 - @size()) * bit_length(most)
 
   proof tree.bit_length_grows(@size() + 2, most)
-  @set_limit(Setting { side: :floor, first: Int.min_value(), last, total: floor })
+  @set_offset(Setting { side: :floor, first: Int.min_value(), last, offset: floor_offset })
   prove visits() <= 40 * (1 + most - @size()) * bit_length(most)
 
   proof tree.bit_length_grows(@size() + 2, most)
-  @set_limit(Setting { side: :ceiling, first: Int.min_value(), last, total: ceiling })
+  @set_offset(Setting { side: :ceiling, first: Int.min_value(), last, offset: ceiling_offset })
   closed
 }
 
 fn Ledger.take_entries(edit self, last: Int) -> List<Entry<K>> {
-  claim @gave_up_entries(old self, last, result), @keeps_limits(old self)
+  claim @gave_up_entries(old self, last, result), @keeps_offsets(old self)
   claim @size() == (old self).size() - result.size
   claim visits() <= (4 + 38 * result.size) * bit_length((old self).size())
 
   taken = @by_time.between(Int.min_value(), last)
   prove every key, dated in @by_key { taken.has(dated.with_key(key)) == (dated.time <= last) }
   for index, entry in taken {
-    invariant @keeps_limits(old self)
+    invariant @keeps_offsets(old self)
     invariant every at, listed in taken { @by_key.has(listed.key) == (at >= index) }
     invariant @size() == (old self).size() - index
     invariant visits() <= (4 + 2 * taken.size + 36 * index) * bit_length((old self).size())
@@ -318,29 +326,35 @@ pub spec fn latest(settings: [Setting], side: Side, time: Int) -> Setting? {
 }
 
 pub spec fn Ledger.moved_by_settings(self, settings: [Setting], side: Side, time: Int) -> Int {
-  if latest(settings, side, time) is some(setting) { setting.total - @limit(side, time) } else { 0 }
+  if latest(settings, side, time) is some(setting) {
+    setting.offset - @offset(side, time)
+  } else {
+    0
+  }
 }
 
-// The step from one total to the other is an Amount.
+// The step from one offset to the other is an Amount.
 spec fn is_in_one_step(from: Int, to: Int) -> Bool { -max_change <= to - from <= max_change }
 
 // So is every step that the settings could leave.
 pub spec fn Ledger.can_take(self, settings: [Setting]) -> Bool {
   every setting in settings {
-    (every time: Int { is_in_one_step(@limit(setting.side, time), setting.total) })
+    (every time: Int { is_in_one_step(@offset(setting.side, time), setting.offset) })
       and every other in settings {
-        other.side != setting.side or is_in_one_step(other.total, setting.total)
+        other.side != setting.side or is_in_one_step(other.offset, setting.offset)
       }
   }
 }
 
 pub spec fn Ledger.size(self) -> Int { @by_key.size + @steps.size }
 
-// A limit's running total at a time.
-pub spec fn Ledger.limit(self, side: Side, time: Int) -> Int { @by_time.sum_at(:limit(side), time) }
+// How far a limit is from its base at a time.
+pub spec fn Ledger.offset(self, side: Side, time: Int) -> Int {
+  @by_time.sum_at(:offset(side), time)
+}
 
-pub spec fn Ledger.keeps_limits(self, before: Ledger<K>) -> Bool {
-  every side: Side, time: Int { @limit(side, time) == before.limit(side, time) }
+pub spec fn Ledger.keeps_offsets(self, before: Ledger<K>) -> Bool {
+  every side: Side, time: Int { @offset(side, time) == before.offset(side, time) }
 }
 
 // The entries until a time have left the ledger, and are listed in order. The rest are as they

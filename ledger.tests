@@ -16,54 +16,54 @@ test "both orders have each key's latest entry, and no other" (steps: List<(Name
 
 type Small = Int where -2 <= it <= 2
 
-test "a limit has the latest value that was set, and a step only where it changes" (
+test "a limit has the latest offset that was set, and a step only where it changes" (
   settings: List<(Side, Day, Day, Small)>,
 ) {
   var ledger = Ledger<Int>.new(), model = Map<(Side, Int), Int>()
-  for (side, one, other, total) in settings {
+  for (side, one, other, offset) in settings {
     (first, last) = (min(one, other), max(one, other))
-    ledger.set_limit(Setting { side, first, last, total })
-    for time in first..=last { model[(side, time)] = total }
+    ledger.set_offset(Setting { side, first, last, offset })
+    for time in first..=last { model[(side, time)] = offset }
   }
 
   for side in Side.all {
     var end = Int.max_value()
     for time in reverse -1..=4 {
-      total = model.get((side, time)) else 0
-      expect ledger.by_time.total_at(:limit(side), time) == total
+      offset = model.get((side, time)) else 0
+      expect ledger.by_time.total_at(:offset(side), time) == offset
       expect ledger.end_of_stretch(side, time) == end
 
-      changes_here = total != (model.get((side, time - 1)) else 0)
+      changes_here = offset != (model.get((side, time - 1)) else 0)
       expect ledger.steps.has((side, time)) == changes_here
       if changes_here { end = time - 1 }
     }
   }
 }
 
-test "closing leaves no entry at the closed times, and no step but to the given totals" (
+test "closing leaves no entry at the closed times, and no step but to the given offsets" (
   entries: List<(Day, Small)>,
   settings: List<(Side, Day, Day, Small)>,
   last: Day,
-  floor: Small,
-  ceiling: Small,
+  floor_offset: Small,
+  ceiling_offset: Small,
 ) {
   var ledger = Ledger<Int>.new()
   for key, (time, change) in entries { ledger.set(key, Dated { time, change }) }
-  for (side, one, other, total) in settings {
-    ledger.set_limit(Setting { side, first: min(one, other), last: max(one, other), total })
+  for (side, one, other, offset) in settings {
+    ledger.set_offset(Setting { side, first: min(one, other), last: max(one, other), offset })
   }
 
   before = ledger
-  expect ledger.close_up_to(last, floor, ceiling) == before.by_time.between(0, last)
+  expect ledger.close_up_to(last, floor_offset, ceiling_offset) == before.by_time.between(0, last)
   expect ledger.by_time.between(0, 3) == before.by_time.between(last + 1, 3)
   expect ledger.by_key == before.by_key.filter((_, dated) => dated.time > last)
   expect ledger.steps.keys().all(((_, time)) => time > last or time == Int.min_value())
   for side in Side.all {
-    total = if side is :floor { floor } else { ceiling }
-    expect ledger.steps.has((side, Int.min_value())) == (total != 0)
-    expect ledger.limit_at(side, last) == total
+    offset = if side is :floor { floor_offset } else { ceiling_offset }
+    expect ledger.steps.has((side, Int.min_value())) == (offset != 0)
+    expect ledger.offset_at(side, last) == offset
     for time in last + 1..=4 {
-      expect ledger.limit_at(side, time) == before.limit_at(side, time)
+      expect ledger.offset_at(side, time) == before.offset_at(side, time)
     }
   }
 }

@@ -6,7 +6,7 @@
 
 pub module
 
-part rules, proofs/levels
+part offsets, rules, proofs/levels
 
 import json { Json }
 import ./forecast
@@ -200,10 +200,7 @@ pub fn Plan.limits_at(self, time: Int) -> Limits {
   claim tree.visits() <= 4 * @log_size()
   claim @has_limits(time, result)
 
-  Limits {
-    floor: Int(@limits.floor + @ledger.limit_at(:floor, time)),
-    ceiling: Int(@limits.ceiling + @ledger.limit_at(:ceiling, time)),
-  }
+  @limits.at_offsets(@ledger.offset_at(:floor, time), @ledger.offset_at(:ceiling, time))
 }
 
 // The limits from one time to another, including both, as stretches in order. They cover exactly
@@ -392,7 +389,7 @@ pub fn Plan.apply(edit self, edits: [Edit<K>]) fails Refusal<K> {
   @check_limits(draft, settings)
   proof leaves_possible_limits(self, settings)
   @ledger.commit(draft)
-  @ledger.set_limits(settings)
+  @ledger.set_offsets(settings)
   prove every side: Side, time: Int {
     @limit(side, time) == (old self).limit_with(settings, side, time)
   }
@@ -441,11 +438,13 @@ pub fn Plan.close_up_to(edit self, last: Int) -> List<Entry<K>> {
 
   proof tree.bit_length_grows(@ledger.size(), @ledger.size() + 4)
   level = @level_at(last)
-  floor = if level < @limits.floor { @ledger.limit_at(:floor, last) } else { 0 }
-  ceiling = if level > @limits.ceiling { @ledger.limit_at(:ceiling, last) } else { 0 }
+
+  // An offset of 0 puts a limit back to the one that the plan was made with.
+  floor_offset = if level < @limits.floor { @ledger.offset_at(:floor, last) } else { 0 }
+  ceiling_offset = if level > @limits.ceiling { @ledger.offset_at(:ceiling, last) } else { 0 }
 
   @opening = level
-  @ledger.close_up_to(last, floor, ceiling)
+  @ledger.close_up_to(last, floor_offset, ceiling_offset)
 }
 
 // The entries are in order of time and then of key, and the stretches cover all time, in order.
@@ -496,8 +495,8 @@ fn Plan.pinned(limits: Limits, opening: Int) -> Plan<K> {
 
   (first, last) = (Int.min_value(), Int.max_value())
   var ledger = Ledger<K>.new()
-  ledger.set_limit(Setting { side: :floor, first, last, total: i128(opening) - limits.floor })
-  ledger.set_limit(Setting { side: :ceiling, first, last, total: i128(opening) - limits.ceiling })
+  ledger.set_offset(limits.setting(:floor, first, last, opening))
+  ledger.set_offset(limits.setting(:ceiling, first, last, opening))
   Plan { limits, opening, ledger }
 }
 
@@ -566,7 +565,7 @@ fn Plan.draft(self, edits: [Edit<K>]) -> Draft<K> fails Refusal<K> {
   draft
 }
 
-// A batch's settings, in order, each measured from the limit that the plan was made with.
+// A batch's settings, in order.
 fn Plan.settings_in(self, edits: [Edit<K>]) -> List<Setting> {
   proved require @is_well_formed(edits)
   claim @are_settings_of(edits, result), @are_possible(result)
@@ -577,14 +576,9 @@ fn Plan.settings_in(self, edits: [Edit<K>]) -> List<Setting> {
     invariant @are_settings_of(edits[..index], settings), @are_possible(settings)
 
     match step {
-      :set_floor(first, last, floor) =>
-        settings.push(Setting { side: :floor, first, last, total: i128(floor) - @limits.floor })
-      :set_ceiling(first, last, ceiling) => settings.push(Setting {
-        side: :ceiling,
-        first,
-        last,
-        total: i128(ceiling) - @limits.ceiling,
-      })
+      :set_floor(first, last, floor) => settings.push(@limits.setting(:floor, first, last, floor))
+      :set_ceiling(first, last, ceiling) =>
+        settings.push(@limits.setting(:ceiling, first, last, ceiling))
       :add(_, _, _) | :remove(_) | :reschedule(_, _) => {}
     }
   }
@@ -615,17 +609,11 @@ fn Plan.check_limits(self, draft: Draft<K>, settings: [Setting]) fails Refusal<K
   (time, totals) = forecast.first_breach(@ledger.by_time, @allowed_totals(), shifts) else return
   proof leaves_possible_limits(self, settings)
   prove @opening + totals.get(:level) == @level_with(draft, time)
-  prove @limits.floor + totals.get(:limit(:floor)) == @limit_with(settings, :floor, time)
-  prove @limits.ceiling + totals.get(:limit(:ceiling)) == @limit_with(settings, :ceiling, time)
+  prove @limits.floor + totals.get(:offset(:floor)) == @limit_with(settings, :floor, time)
+  prove @limits.ceiling + totals.get(:offset(:ceiling)) == @limit_with(settings, :ceiling, time)
 
   level = @opening + totals.level
-  floor = Int(@limits.floor + totals.floor)
+  Limits { floor, ceiling } = @limits.at_offsets(totals.floor_offset, totals.ceiling_offset)
   if level < floor { fail :below_floor(Breach { time, level, limit: floor }) }
-  fail :above_ceiling(Breach { time, level, limit: Int(@limits.ceiling + totals.ceiling) })
-}
-
-// The span that the tree's reach has to stay in. Its totals leave out the opening level and the
-// limits that the plan was made with, so this allows for those.
-fn Plan.allowed_totals(self) -> Span {
-  Span { low: i128(@limits.floor) - @opening, high: i128(@limits.ceiling) - @opening }
+  fail :above_ceiling(Breach { time, level, limit: ceiling })
 }

@@ -9,10 +9,11 @@ pub spec fn Plan.level(self, time: Int) -> Int { @opening + @ledger.sum_at(time)
 
 // The floor or the ceiling that's in force at a time.
 internal spec fn Plan.limit(self, side: Side, time: Int) -> Int {
-  @first_limit(side) + @ledger.limit(side, time)
+  @base_limit(side) + @ledger.offset(side, time)
 }
 
-spec fn Plan.first_limit(self, side: Side) -> Int {
+// The floor or the ceiling that the plan was made with.
+spec fn Plan.base_limit(self, side: Side) -> Int {
   if side is :floor { @limits.floor } else { @limits.ceiling }
 }
 
@@ -190,7 +191,7 @@ internal spec fn Plan.closed_limit(self, side: Side, last: Int) -> Int {
     @level(last) > @limits.ceiling
   }
 
-  if is_past { @limit(side, last) } else { @first_limit(side) }
+  if is_past { @limit(side, last) } else { @base_limit(side) }
 }
 
 // The limit that a refusal names, and its breach.
@@ -234,7 +235,7 @@ spec fn Plan.are_settings_of(self, edits: [Edit<K>], settings: [Setting]) -> Boo
 // Each setting would make its limit an Int.
 spec fn Plan.are_possible(self, settings: [Setting]) -> Bool {
   every setting in settings {
-    Int.min_value() <= @first_limit(setting.side) + setting.total <= Int.max_value()
+    Int.min_value() <= @base_limit(setting.side) + setting.offset <= Int.max_value()
   }
 }
 

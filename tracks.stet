@@ -1,48 +1,51 @@
 // The three things that vary over time: the level, the floor and the ceiling. Each is kept as a
-// running total of its changes, which says how far it is from the value that the plan was made
-// with.
+// running total of its changes, starting from 0. The level's total is how far it is from the plan's
+// opening level, which closing changes. A limit's total is its offset, which is how far it is from
+// the limit that the plan was made with (see offsets.stet).
 
 import ./span { Span }
 
 pub type Side = floor | ceiling
-pub type Track = level | limit(Side)
+pub type Track = level | offset(Side)
 
 // A total for each track.
-pub data Totals { level: i128 = 0, floor: i128 = 0, ceiling: i128 = 0 }
+pub data Totals { level: i128 = 0, floor_offset: i128 = 0, ceiling_offset: i128 = 0 }
 
 pub fn Totals.get(self, track: Track) -> i128 {
   match track {
     :level => @level
-    :limit(:floor) => @floor
-    :limit(:ceiling) => @ceiling
+    :offset(:floor) => @floor_offset
+    :offset(:ceiling) => @ceiling_offset
   }
 }
 
 pub fn Totals.moved(self, track: Track, amount: i128) -> Totals {
   match track {
     :level => Totals { ..self, level: @level + amount }
-    :limit(:floor) => Totals { ..self, floor: @floor + amount }
-    :limit(:ceiling) => Totals { ..self, ceiling: @ceiling + amount }
+    :offset(:floor) => Totals { ..self, floor_offset: @floor_offset + amount }
+    :offset(:ceiling) => Totals { ..self, ceiling_offset: @ceiling_offset + amount }
   }
 }
 
 pub fn Totals.plus(self, other: Totals) -> Totals {
   Totals {
     level: @level + other.level,
-    floor: @floor + other.floor,
-    ceiling: @ceiling + other.ceiling,
+    floor_offset: @floor_offset + other.floor_offset,
+    ceiling_offset: @ceiling_offset + other.ceiling_offset,
   }
 }
 
 // How far the level has moved against the floor (`low`) and against the ceiling (`high`). Raising a
 // limit counts the same as lowering the level, so the span that this has to stay in never changes.
-pub fn Totals.reach(self) -> Span { Span { low: @level - @floor, high: @level - @ceiling } }
+pub fn Totals.reach(self) -> Span {
+  Span { low: @level - @floor_offset, high: @level - @ceiling_offset }
+}
 
 // No total is further than this from 0.
 pub spec fn Totals.is_within(self, distance: Int) -> Bool {
   -distance <= @level <= distance
-    and -distance <= @floor <= distance
-    and -distance <= @ceiling <= distance
+    and -distance <= @floor_offset <= distance
+    and -distance <= @ceiling_offset <= distance
 }
 
 // A set of tracks.
@@ -51,16 +54,16 @@ pub data Tracks { level: Bool = false, floor: Bool = false, ceiling: Bool = fals
 pub fn Tracks.only(track: Track) -> Tracks {
   Tracks {
     level: track is :level,
-    floor: track is :limit(:floor),
-    ceiling: track is :limit(:ceiling),
+    floor: track is :offset(:floor),
+    ceiling: track is :offset(:ceiling),
   }
 }
 
 pub fn Tracks.has(self, track: Track) -> Bool {
   match track {
     :level => @level
-    :limit(:floor) => @floor
-    :limit(:ceiling) => @ceiling
+    :offset(:floor) => @floor
+    :offset(:ceiling) => @ceiling
   }
 }
 

@@ -70,7 +70,7 @@ fn Node.leaf(take item: Item<K>) -> Node<K> {
 fn visit() {}
 
 pub fn Item.track(self) -> Track {
-  if @source is :step(side) { :limit(side) } else { :level }
+  if @source is :step(side) { :offset(side) } else { :level }
 }
 
 // At one time, the floor's step comes first, then the ceiling's, and then the entries by key.
@@ -121,26 +121,26 @@ pub fn Tree.next_step(self, side: Side, after: Int) -> Item<K>? {
 
   claim every time: Int {
     if time >= after and not (result is some(step) and step.time <= time) {
-      @sum_at(:limit(side), time) == @sum_at(:limit(side), after)
+      @sum_at(:offset(side), time) == @sum_at(:offset(side), after)
     }
   }
 
   // A subtree that's wholly later is only entered if it has the answer.
   spec is_all_later = self is :node(top) and after < top.first_time
-  claim if is_all_later and @tracks().has(:limit(side)) { result is not none }
+  claim if is_all_later and @tracks().has(:offset(side)) { result is not none }
   claim visits()
     <= (if is_all_later { 0 } else { @height() }) + if result is none { 0 } else { @height() }
 
   :node(node) = self else return none
-  proof lacks_other_tracks(self, :limit(side))
-  if not node.tracks.has(:limit(side)) { return none }
+  proof lacks_other_tracks(self, :offset(side))
+  if not node.tracks.has(:offset(side)) { return none }
 
   visit()
   proof splits_at_item(node)
   proof children_meet_at_item(node)
   if after < node.item.time {
     if node.left.next_step(side, after) is some(step) { return step }
-    if node.item.track() == :limit(side) { return node.item }
+    if node.item.track() == :offset(side) { return node.item }
   }
 
   node.right.next_step(side, after)
@@ -576,11 +576,11 @@ pub spec fn Tree.sum_before(self, track: Track, time: Int) -> Int {
 
 // How far the level has moved against one limit by a time.
 pub spec fn Tree.reach_at(self, side: Side, time: Int) -> Int {
-  @sum_at(:level, time) - @sum_at(:limit(side), time)
+  @sum_at(:level, time) - @sum_at(:offset(side), time)
 }
 
 spec fn Node.reach_at(self, side: Side, time: Int) -> Int {
-  @sum_at(:level, time) - @sum_at(:limit(side), time)
+  @sum_at(:level, time) - @sum_at(:offset(side), time)
 }
 
 // The reach is in the span from one time to another.
@@ -615,8 +615,8 @@ pub spec fn Tree.is_sound(self) -> Bool {
 spec fn Node.is_sound(self) -> Bool {
   @has_sound_parts()
     and @has_right_total(:level)
-    and @has_right_total(:limit(:floor))
-    and @has_right_total(:limit(:ceiling))
+    and @has_right_total(:offset(:floor))
+    and @has_right_total(:offset(:ceiling))
     and @tracks == @left.tracks().joined(Tracks.only(@item.track())).joined(@right.tracks())
     and @has_right_height()
     and 1 <= @height <= @size()

@@ -13,7 +13,7 @@ fn entry_item(key: Int, time: Int, change: Amount) -> Item<Int> {
 fn numbered(changes: Changes) -> List<Item<Int>> {
   var items = List<Item<Int>>()
   for key, (track, time, change) in changes {
-    if track is :limit(side)
+    if track is :offset(side)
         and not items.any(item => item.track() == track and item.time == time) {
       items.push(Item { source: :step(side), time, change })
     } else {
@@ -37,8 +37,8 @@ fn plain_total(items: [Item<Int>], track: Track, time: Int) -> i128 {
 fn plain_reach(items: [Item<Int>], time: Int) -> Span {
   level = plain_total(items, :level, time)
   Span {
-    low: level - plain_total(items, :limit(:floor), time),
-    high: level - plain_total(items, :limit(:ceiling), time),
+    low: level - plain_total(items, :offset(:floor), time),
+    high: level - plain_total(items, :offset(:ceiling), time),
   }
 }
 
@@ -64,7 +64,7 @@ fn expect_holds(tree: Tree<Int>, items: [Item<Int>]) {
   expect balanced_height(tree) == tree.height()
   in_order = plain_entries(items)
   for from in -1..=8 {
-    for track in [Track.level, Track.limit(:floor), Track.limit(:ceiling)] {
+    for track in [Track.level, Track.offset(:floor), Track.offset(:ceiling)] {
       expect tree.total_at(track, from) == plain_total(items, track, from)
     }
 

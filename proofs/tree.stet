@@ -55,7 +55,7 @@ pub proof fn is_flat_without_a_step<K: Ordered + Copy + Owned>(
     if tree.has(item) { item.source != :step(side) or item.time != time }
   }
 
-  claim tree.sum_at(:limit(side), time) == tree.sum_before(:limit(side), time)
+  claim tree.sum_at(:offset(side), time) == tree.sum_before(:offset(side), time)
 
   if tree is :node(node) {
     is_flat_without_a_step(node.left, side, time)
@@ -69,8 +69,8 @@ pub proof fn moves_by_its_step<K: Ordered + Copy + Owned>(
   step: Item<K>,
 ) {
   require tree.is_sound(), tree.has(step), step.source == :step(side)
-  claim tree.sum_at(:limit(side), step.time)
-    == tree.sum_before(:limit(side), step.time) + step.change
+  claim tree.sum_at(:offset(side), step.time)
+    == tree.sum_before(:offset(side), step.time) + step.change
 
   if tree is :node(node) {
     if step.precedes(node.item) {
