@@ -211,42 +211,6 @@ spec fn is_broken(side: Side, breach: Breach, floor: Int, ceiling: Int) -> Bool 
   }
 }
 
-spec fn Plan.level_with(self, draft: Draft<K>, time: Int) -> Int {
-  @level(time) + @ledger.moved_by_draft(draft, time)
-}
-
-spec fn Plan.limit_with(self, settings: [Setting], side: Side, time: Int) -> Int {
-  @limit(side, time) + @ledger.moved_by_settings(settings, side, time)
-}
-
-spec fn Plan.holds_with(self, draft: Draft<K>, settings: [Setting], time: Int) -> Bool {
-  @limit_with(settings, :floor, time)
-    <= @level_with(draft, time)
-    <= @limit_with(settings, :ceiling, time)
-}
-
-// Making the settings would leave the limits that the edits call for.
-spec fn Plan.are_settings_of(self, edits: [Edit<K>], settings: [Setting]) -> Bool {
-  every side: Side, time: Int {
-    @limit_after(edits, side, time) == @limit_with(settings, side, time)
-  }
-}
-
-// Each setting would make its limit an Int.
-spec fn Plan.are_possible(self, settings: [Setting]) -> Bool {
-  every setting in settings {
-    Int.min_value() <= @base_limit(setting.side) + setting.offset <= Int.max_value()
-  }
-}
-
-// Committing the draft would leave the entries and levels that the edits call for.
-spec fn Plan.is_draft_of(self, edits: [Edit<K>], draft: Draft<K>) -> Bool {
-  (every key: K {
-    @entry_after(edits, key)
-      == if @ledger.get_after(draft, key) is some(dated) { dated.with_key(key) } else { none }
-  }) and every time: Int { @level_after(edits, time) == @level_with(draft, time) }
-}
-
 // The plan has the saved value's entries, and its level and limits at every time.
 pub spec fn Plan.matches(self, saved: Saved<K>) -> Bool {
   @limits == saved.limits
