@@ -6,7 +6,9 @@
 
 pub module
 
-part batches, offsets, rules, proofs/levels
+// This file has the public types and calls. Their claims are written in the terms of rules.stet,
+// and the other parts do their private work.
+part batches, offsets, rules, saving, proofs/levels
 
 import json { Json }
 import ./forecast
@@ -59,15 +61,6 @@ pub Saved<K: Key + Ordered + Copy + Owned + Json> is Json { is_saved = true }
 // A Stretch that has no first time if it's from the first possible one, and no last if it's for
 // ever. A JSON tool that keeps numbers as doubles would round those two out of range.
 pub data SavedStretch { first: Int?, last: Int?, floor: Int, ceiling: Int }
-
-fn Stretch.saved(self) -> SavedStretch {
-  SavedStretch {
-    first: if @first == Int.min_value() { none } else { @first },
-    last: if @last == Int.max_value() { none } else { @last },
-    floor: @floor,
-    ceiling: @ceiling,
-  }
-}
 
 // One step of a batch. Each case does what the method of the same name does.
 pub type Edit<K> =
@@ -447,7 +440,8 @@ pub fn Plan.close_up_to(edit self, last: Int) -> List<Entry<K>> {
   @ledger.close_up_to(last, floor_offset, ceiling_offset)
 }
 
-// The entries are in order of time and then of key, and the stretches cover all time, in order.
+// Returns the whole plan as one value, from which `load` makes the same plan again. Its entries are
+// in order of time and then of key, and its stretches cover all time, in order.
 pub fn Plan.save(self) -> Saved<K> {
   claim never panics except ["deep recursion"]
   claim terminates
@@ -467,8 +461,8 @@ pub fn Plan.save(self) -> Saved<K> {
   Saved { limits: @limits, opening: @opening, entries: @entries(), stretches }
 }
 
-// The plan that was saved. A value that's been altered is judged as one batch, of its entries and
-// then its stretches. The plan's own limits apply at any time that no stretch covers.
+// Makes the plan that was saved. A value that's been altered is judged as one batch, of its entries
+// and then its stretches. The plan's own limits apply at any time that no stretch covers.
 pub fn Plan.load(saved: Saved<K>) -> Plan<K> fails BadOpening | Refusal<K> {
   claim never panics except ["deep recursion"]
   claim terminates
@@ -483,52 +477,7 @@ pub fn Plan.load(saved: Saved<K>) -> Plan<K> fails BadOpening | Refusal<K> {
 
   (limits, opening) = (saved.limits, saved.opening)
   if limits.floor > limits.ceiling { fail BadOpening { limits, opening } }
-  var plan = Plan<K>.pinned(limits, opening)
+  var plan = Plan<K>.with_temporary_limits(limits, opening)
   plan.apply(plan.edits_to_load(saved))
   plan
-}
-
-// An empty plan with both limits set to the opening level for all time, so that it can have any.
-fn Plan.pinned(limits: Limits, opening: Int) -> Plan<K> {
-  proved require limits.floor <= limits.ceiling
-  claim result.limits == limits and result.opening == opening and result.is_blank()
-
-  (first, last) = (Int.min_value(), Int.max_value())
-  var ledger = Ledger<K>.new()
-  ledger.set_offset(limits.setting(:floor, first, last, opening))
-  ledger.set_offset(limits.setting(:ceiling, first, last, opening))
-  Plan { limits, opening, ledger }
-}
-
-// The batch that would turn this empty plan into the saved one, whatever was set in it.
-fn Plan.edits_to_load(self, saved: Saved<K>) -> List<Edit<K>> {
-  proved require @is_blank()
-  claim @would_add(result, saved.entries), @would_set(result, saved.stretches)
-  claim @is_well_formed(result) == saved.is_well_formed()
-  claim @misuses_only_as(result, saved)
-
-  var edits: List<Edit<K>> = [
-    :set_floor(Int.min_value(), Int.max_value(), @limits.floor),
-    :set_ceiling(Int.min_value(), Int.max_value(), @limits.ceiling),
-  ]
-
-  for index, entry in saved.entries {
-    invariant @would_add(edits, saved.entries[..index]), @would_set(edits, [])
-    invariant @is_well_formed(edits) == has_distinct_keys(saved.entries[..index])
-    invariant @misuses_only_as(edits, saved)
-
-    edits.push(:add(entry.key, entry.time, entry.change))
-  }
-
-  for index, stretch in saved.stretches {
-    invariant @would_add(edits, saved.entries), @would_set(edits, saved.stretches[..index])
-    invariant @is_well_formed(edits)
-      == (has_distinct_keys(saved.entries) and run_forward(saved.stretches[..index]))
-
-    (first, last) = (stretch.first else Int.min_value(), stretch.last else Int.max_value())
-    edits.push(:set_floor(first, last, stretch.floor))
-    edits.push(:set_ceiling(first, last, stretch.ceiling))
-  }
-
-  edits
 }

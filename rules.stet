@@ -1,6 +1,9 @@
-// The terms that the claims in levels.stet are written in. None of this is compiled.
+// The terms that the claims of the public calls are written in. None of this is compiled. A term
+// that only a private step needs is kept beside that step.
 
 part of levels
+
+// Levels and limits
 
 pub spec fn Limits.allows(self, level: Int) -> Bool { @floor <= level <= @ceiling }
 
@@ -46,31 +49,14 @@ pub spec fn Plan.is_in_force(self, stretch: Stretch) -> Bool {
     and every time in stretch.first..=stretch.last { @has_limits(time, stretch.limits()) }
 }
 
-// Neither limit has a step, as when none was ever set.
-pub spec fn Plan.has_fixed_limits(self) -> Bool { @ledger.steps.is_empty() }
-
-// About log2 of the number of entries and steps. A stretch begins with two steps at most. The
-// limits on each call's visits are multiples of it.
-pub spec fn Plan.log_size(self) -> Int { tree.bit_length(@ledger.size()) }
-
-// The most nodes that a batch with no settings may visit: for each edit, a multiple of log2 of the
-// most entries and steps that the plan could hold along the way.
-pub spec fn Plan.max_visits(self, edit_count: Int) -> Int {
-  70 * edit_count * tree.bit_length(@ledger.size() + edit_count)
-}
-
-// The most nodes that closing may visit: a multiple of log2 of the most entries and steps that the
-// plan could hold along the way, and as many again for each one fewer that it's left with.
-pub spec fn Plan.max_closing_visits(self, before: Plan<K>) -> Int {
-  40 * (10 + before.ledger.size() - @ledger.size()) * tree.bit_length(before.ledger.size() + 4)
-}
-
 // A new change at a time would leave the level within its limits, then and ever after.
 pub spec fn Plan.fits(self, time: Int, change: Int) -> Bool {
   every later: Int {
     if later >= time { @allows(later, @level(later) + change) }
   }
 }
+
+// Edits and batches
 
 pub spec fn Plan.keeps_others(self, before: Plan<K>, key: K) -> Bool {
   every other: K { other == key or @get(other) == before.get(other) }
@@ -182,18 +168,6 @@ spec fn Plan.is_first_breach(self, edits: [Edit<K>], side: Side, breach: Breach)
     }
 }
 
-// The limit that the closed times get. It's the one that the plan was made with, unless the level
-// at `last` is past that.
-internal spec fn Plan.closed_limit(self, side: Side, last: Int) -> Int {
-  is_past = if side is :floor {
-    @level(last) < @limits.floor
-  } else {
-    @level(last) > @limits.ceiling
-  }
-
-  if is_past { @limit(side, last) } else { @base_limit(side) }
-}
-
 // The limit that a refusal names, and its breach.
 spec fn breach_of<K: Key + Ordered + Copy + Owned>(refusal: Refusal<K>) -> (Side, Breach)? {
   match refusal {
@@ -209,6 +183,20 @@ spec fn is_broken(side: Side, breach: Breach, floor: Int, ceiling: Int) -> Bool 
     :floor => breach.limit == floor and breach.level < floor
     :ceiling => breach.limit == ceiling and breach.level > ceiling and breach.level >= floor
   }
+}
+
+// Closing and saving
+
+// The limit that the closed times get. It's the one that the plan was made with, unless the level
+// at `last` is past that.
+internal spec fn Plan.closed_limit(self, side: Side, last: Int) -> Int {
+  is_past = if side is :floor {
+    @level(last) < @limits.floor
+  } else {
+    @level(last) > @limits.ceiling
+  }
+
+  if is_past { @limit(side, last) } else { @base_limit(side) }
 }
 
 // The plan has the saved value's entries, and its level and limits at every time.
@@ -296,35 +284,23 @@ spec fn Saved.is_misused_as(self, refusal: Refusal<K>) -> Bool {
   }
 }
 
-// The plan has no entries, though limits may have been set.
-spec fn Plan.is_blank(self) -> Bool {
-  (every key: K { @get(key) is none }) and every time: Int { @level(time) == @opening }
+// Work
+
+// Neither limit has a step, as when none was ever set.
+pub spec fn Plan.has_fixed_limits(self) -> Bool { @ledger.steps.is_empty() }
+
+// About log2 of the number of entries and steps. A stretch begins with two steps at most. The
+// limits on each call's visits are multiples of it.
+pub spec fn Plan.log_size(self) -> Int { tree.bit_length(@ledger.size()) }
+
+// The most nodes that a batch with no settings may visit: for each edit, a multiple of log2 of the
+// most entries and steps that the plan could hold along the way.
+pub spec fn Plan.max_visits(self, edit_count: Int) -> Int {
+  70 * edit_count * tree.bit_length(@ledger.size() + edit_count)
 }
 
-// The edits would leave just those entries, and their levels, unless two of them share a key.
-spec fn Plan.would_add(self, edits: [Edit<K>], entries: [Entry<K>]) -> Bool {
-  (every entry in entries { @entry_after(edits, entry.key) is not none })
-    and (every key: K {
-      if @entry_after(edits, key) is some(entry) { entry.key == key and entries.has(entry) }
-    })
-    and if has_distinct_keys(entries) {
-      every time: Int {
-        @level_after(edits, time) == @opening + entries.sum(entry => entry.change_by(time))
-      }
-    } else {
-      true
-    }
-}
-
-spec fn Plan.would_set(self, edits: [Edit<K>], stretches: [SavedStretch]) -> Bool {
-  every side: Side, time: Int {
-    @limit_after(edits, side, time) == limit_among(stretches, @limits, side, time)
-  }
-}
-
-// Whatever is wrong with one of the edits is wrong with the saved value.
-spec fn Plan.misuses_only_as(self, edits: [Edit<K>], saved: Saved<K>) -> Bool {
-  every index, step in edits {
-    if @misuse(edits[..index], step) is some(refusal) { saved.is_misused_as(refusal) }
-  }
+// The most nodes that closing may visit: a multiple of log2 of the most entries and steps that the
+// plan could hold along the way, and as many again for each one fewer that it's left with.
+pub spec fn Plan.max_closing_visits(self, before: Plan<K>) -> Int {
+  40 * (10 + before.ledger.size() - @ledger.size()) * tree.bit_length(before.ledger.size() + 4)
 }
