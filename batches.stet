@@ -80,7 +80,7 @@ fn Plan.check_limits(self, draft: Draft<K>, settings: [Setting]) fails Refusal<K
 
   var shifts = @ledger.shifts(draft)
   add_shifts(@ledger, settings, edit shifts)
-  (time, totals) = forecast.first_breach(@ledger.by_time, @allowed_totals(), shifts) else return
+  (time, totals) = forecast.first_breach(@ledger.by_time, @allowed_reach(), shifts) else return
   proof leaves_possible_limits(self, settings)
   prove @opening + totals.get(:level) == @level_with(draft, time)
   prove @limits.floor + totals.get(:offset(:floor)) == @limit_with(settings, :floor, time)

@@ -1,4 +1,6 @@
-// Works out what some changes would do to a tree's running totals, without making them.
+// Works out what some changes would do to a tree's running totals, without making them. A
+// limit is broken where the reach, which is how far the level has moved against each limit, leaves
+// the allowed span (see tracks.stet).
 
 import ./span { Span }
 import ./tracks { Side, Totals, Track }

@@ -227,7 +227,7 @@ pub fn Plan.largest_withdrawal(self, time: Int) -> Amount {
   claim tree.visits() <= 1 + 12 * @log_size()
   claim result >= 0, @fits(time, -result), not @fits(time, -result - 1)
 
-  @ledger.by_time.extremes(time, Int.max_value()).low - @allowed_totals().low
+  @ledger.by_time.extremes(time, Int.max_value()).low - @allowed_reach().low
 }
 
 // The most that a new entry could put in at a time, without an overflow then or later.
@@ -237,7 +237,7 @@ pub fn Plan.largest_deposit(self, time: Int) -> Amount {
   claim tree.visits() <= 1 + 12 * @log_size()
   claim result >= 0, @fits(time, result), not @fits(time, result + 1)
 
-  @allowed_totals().high - @ledger.by_time.extremes(time, Int.max_value()).high
+  @allowed_reach().high - @ledger.by_time.extremes(time, Int.max_value()).high
 }
 
 // The earliest time, at or after `from`, at which a new entry with this change would be accepted,
@@ -253,7 +253,7 @@ pub fn Plan.earliest_fit(self, change: Amount, from: Int) -> Int? {
     }
   }
 
-  allowed = @allowed_totals().minus(Span.only(change))
+  allowed = @allowed_reach().minus(Span.only(change))
   last_breach = @ledger.by_time.last_outside(from, Int.max_value(), allowed) else return from
   last_breach.checked_add(1)
 }

@@ -17,8 +17,8 @@ fn Limits.at_offsets(self, floor_offset: i128, ceiling_offset: i128) -> Limits {
   Limits { floor: Int(@floor + floor_offset), ceiling: Int(@ceiling + ceiling_offset) }
 }
 
-// The span that the tree's reach has to stay in. Its totals leave out the opening level and the
-// base limits, so this allows for those.
-fn Plan.allowed_totals(self) -> Span {
+// How far the level may move against each limit, which is the span that the tree's reach has to
+// stay in (see tracks.stet). That's the distance from the opening level to each base limit.
+fn Plan.allowed_reach(self) -> Span {
   Span { low: i128(@limits.floor) - @opening, high: i128(@limits.ceiling) - @opening }
 }

@@ -2,6 +2,15 @@
 // running total of its changes, starting from 0. The level's total is how far it is from the plan's
 // opening level, which closing changes. A limit's total is its offset, which is how far it is from
 // the limit that the plan was made with (see offsets.stet).
+//
+// The reach at a time is a pair of numbers: the level's total less the floor's (`low`), and the
+// level's total less the ceiling's (`high`). Raising a limit moves it just as lowering the level
+// does. So however the limits vary, the level is within them exactly when the reach is in one fixed
+// span, and the tree only has to keep the reach's extremes.
+//
+// For example, a plan that opens at 600, with a floor of 100 and a ceiling of 1000, allows a reach
+// from -500 to 400. After a change of -350, with the floor raised to 200, the reach is -450 (`low`)
+// and -350 (`high`). So 50 more can be taken out, or 750 put in.
 
 import ./span { Span }
 
@@ -35,8 +44,7 @@ pub fn Totals.plus(self, other: Totals) -> Totals {
   }
 }
 
-// How far the level has moved against the floor (`low`) and against the ceiling (`high`). Raising a
-// limit counts the same as lowering the level, so the span that this has to stay in never changes.
+// How far the level has moved against the floor (`low`) and against the ceiling (`high`).
 pub fn Totals.reach(self) -> Span {
   Span { low: @level - @floor_offset, high: @level - @ceiling_offset }
 }
@@ -48,18 +56,17 @@ pub spec fn Totals.is_within(self, distance: Int) -> Bool {
     and -distance <= @ceiling_offset <= distance
 }
 
-// A set of tracks.
-pub data Tracks { level: Bool = false, floor: Bool = false, ceiling: Bool = false }
+pub data TrackSet { level: Bool = false, floor: Bool = false, ceiling: Bool = false }
 
-pub fn Tracks.only(track: Track) -> Tracks {
-  Tracks {
+pub fn TrackSet.only(track: Track) -> TrackSet {
+  TrackSet {
     level: track is :level,
     floor: track is :offset(:floor),
     ceiling: track is :offset(:ceiling),
   }
 }
 
-pub fn Tracks.has(self, track: Track) -> Bool {
+pub fn TrackSet.has(self, track: Track) -> Bool {
   match track {
     :level => @level
     :offset(:floor) => @floor
@@ -67,8 +74,8 @@ pub fn Tracks.has(self, track: Track) -> Bool {
   }
 }
 
-pub fn Tracks.joined(self, other: Tracks) -> Tracks {
-  Tracks {
+pub fn TrackSet.joined(self, other: TrackSet) -> TrackSet {
+  TrackSet {
     level: @level or other.level,
     floor: @floor or other.floor,
     ceiling: @ceiling or other.ceiling,

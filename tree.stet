@@ -1,6 +1,7 @@
 // A balanced (AVL) tree of dated changes to the level and to its limits, in order of time. Each
-// node keeps the extremes of its subtree's reach (see tracks.stet), so a question about any stretch
-// of time only has to walk down the two edges of that stretch.
+// node keeps the extremes of its subtree's reach, which is how far the level has moved against each
+// limit (see tracks.stet). So a question about any stretch of time only has to walk down the two
+// edges of that stretch.
 //
 // The totals are i128s, since many changes that share a time can add up to far more than any level
 // before the rest cancel them.
@@ -8,7 +9,7 @@
 part tree_rules, proofs/tree
 
 import ./span { Span }
-import ./tracks { Side, Totals, Track, Tracks }
+import ./tracks { Side, Totals, Track, TrackSet }
 
 // A change in the level. It's wider than an Int so that it can take a level from any Int to any
 // other, and one unit past it.
@@ -40,7 +41,7 @@ pub type Node<K: Ordered + Copy + Owned> {
   last_time: Int,
 
   // The tracks that its items are on, so that a question about one can pass over the others.
-  tracks: Tracks,
+  tracks: TrackSet,
 
   // The lowest and highest reach from first_time to just before last_time, or none if
   // those are the same time. It leaves out last_time because items outside the subtree may share
@@ -61,7 +62,7 @@ fn Node.leaf(take item: Item<K>) -> Node<K> {
     totals: Totals {}.moved(track, change),
     first_time: time,
     last_time: time,
-    tracks: Tracks.only(track),
+    tracks: TrackSet.only(track),
     inner: none,
   }
 }
@@ -91,8 +92,8 @@ fn Tree.totals(self) -> Totals {
   if self is :node(node) { node.totals } else { Totals {} }
 }
 
-fn Tree.tracks(self) -> Tracks {
-  if self is :node(node) { node.tracks } else { Tracks {} }
+fn Tree.tracks(self) -> TrackSet {
+  if self is :node(node) { node.tracks } else { TrackSet {} }
 }
 
 // The sum of a track's changes at or before a time.
@@ -482,7 +483,7 @@ fn Node.refresh(edit self) {
   proof children_meet_at_item(self)
   @height = max(@left.height(), @right.height()) + 1
   @totals = @totals_through_item().plus(@right.totals())
-  @tracks = @left.tracks().joined(Tracks.only(@item.track())).joined(@right.tracks())
+  @tracks = @left.tracks().joined(TrackSet.only(@item.track())).joined(@right.tracks())
   @first_time = if @left is :node(child) { child.first_time } else { @item.time }
   @last_time = if @right is :node(child) { child.last_time } else { @item.time }
 

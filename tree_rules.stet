@@ -80,7 +80,7 @@ pub spec fn Tree.sum_before(self, track: Track, time: Int) -> Int {
   if time == Int.min_value() { 0 } else { @sum_at(track, time - 1) }
 }
 
-// How far the level has moved against one limit by a time.
+// One end of the reach, which is how far the level has moved against that limit by a time.
 pub spec fn Tree.reach_at(self, side: Side, time: Int) -> Int {
   @sum_at(:level, time) - @sum_at(:offset(side), time)
 }
@@ -123,7 +123,7 @@ spec fn Node.is_sound(self) -> Bool {
     and @has_right_total(:level)
     and @has_right_total(:offset(:floor))
     and @has_right_total(:offset(:ceiling))
-    and @tracks == @left.tracks().joined(Tracks.only(@item.track())).joined(@right.tracks())
+    and @tracks == @left.tracks().joined(TrackSet.only(@item.track())).joined(@right.tracks())
     and @has_right_height()
     and 1 <= @height <= @size()
     and @first_time == (if @left is :node(child) { child.first_time } else { @item.time })
