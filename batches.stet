@@ -62,7 +62,10 @@ fn Plan.settings_in(self, edits: [Edit<K>]) -> List<Setting> {
 // Fails for the first time at which the draft and the settings would leave a limit broken.
 fn Plan.check_limits(self, draft: Draft<K>, settings: [Setting]) fails Refusal<K> {
   proved require @are_possible(settings)
-  claim if settings.is_empty() { tree.visits() <= draft.size * (2 + 28 * @log_size()) }
+  claim if settings.is_empty() {
+    tree.visits() <= draft.size * (budget.shifts_per_entry + budget.checked_entry * @log_size())
+  }
+
   claim succeeds == every time: Int { @holds_with(draft, settings, time) }
   claim if fails refusal {
     breach_of(refusal) is some((side, breach))

@@ -2,6 +2,7 @@
 // limit is broken where the reach, which is how far the level has moved against each limit, leaves
 // the allowed span (see tracks.stet).
 
+import ./budget
 import ./span { Span }
 import ./tracks { Side, Totals, Track }
 import ./tree { Amount, Tree, max_change, visits }
@@ -20,8 +21,8 @@ pub fn first_breach<K: Ordered + Copy + Owned>(
   proved require allowed.is_within(max_change)
   claim never panics except ["deep recursion"]
   claim visits()
-    <= (old shifts).size * (1 + 4 * tree.height())
-      + if (old shifts).is_empty() { 0 } else { 5 * tree.height() }
+    <= (old shifts).size * (1 + budget.edges_per_level * tree.height())
+      + if (old shifts).is_empty() { 0 } else { budget.breach_per_level * tree.height() }
   claim if result is some((time, totals)) {
     (every track: Track {
       totals.get(track) == tree.sum_at(track, time) + moved_by(old shifts, track, time)
@@ -48,7 +49,7 @@ pub fn first_breach<K: Ordered + Copy + Owned>(
     }
 
     invariant so_far.is_within(index * max_change)
-    invariant visits() <= index * (1 + 4 * tree.height())
+    invariant visits() <= index * (1 + budget.edges_per_level * tree.height())
     invariant holds_until(
       tree,
       allowed,

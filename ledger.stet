@@ -1,6 +1,7 @@
 // A plan's entries and the steps in its limits, kept both in maps and by time. It knows each limit
 // only as an offset (see offsets.stet), and doesn't judge whether the level is within the limits.
 
+import ./budget
 import ./forecast { Shift, moved_by }
 import ./tracks { Side }
 import ./tree { Amount, Entry, Item, Tree, bit_length, max_change, visits }
@@ -47,7 +48,7 @@ pub fn Ledger.shifts(self, draft: Draft<K>) -> List<Shift> {
   }
 
   claim every side: Side, time: Int { moved_by(result, :offset(side), time) == 0 }
-  claim result.size <= 2 * draft.size
+  claim result.size <= budget.shifts_per_entry * draft.size
 
   var shifts = List<Shift>()
   for key, drafted in draft {
@@ -59,7 +60,7 @@ pub fn Ledger.shifts(self, draft: Draft<K>) -> List<Shift> {
     }
 
     invariant every side: Side, time: Int { moved_by(shifts, :offset(side), time) == 0 }
-    invariant shifts.size <= 2 * (draft.size - _rest.size())
+    invariant shifts.size <= budget.shifts_per_entry * (draft.size - _rest.size())
 
     if @by_key.get(key) is some(before) {
       shifts.push(Shift { track: :level, time: before.time, amount: -before.change })
@@ -82,12 +83,12 @@ pub fn Ledger.commit(edit self, draft: Draft<K>) {
   claim @keeps_offsets(old self)
 
   spec most = (old self).size() + draft.size
-  claim visits() <= 36 * draft.size * bit_length(most)
+  claim visits() <= budget.replacement * draft.size * bit_length(most)
 
   for key, drafted in draft {
     // Each key adds one entry at most, so the tree never outgrows `most`.
     invariant @size() <= most - _rest.size()
-    invariant visits() <= 36 * (draft.size - _rest.size()) * bit_length(most)
+    invariant visits() <= budget.replacement * (draft.size - _rest.size()) * bit_length(most)
 
     proof tree.bit_length_grows(@size(), most)
     @set(key, drafted)
@@ -105,7 +106,8 @@ fn Ledger.set(edit self, key: K, dated: Dated?) {
   }
 
   claim @keeps_offsets(old self)
-  claim visits() <= 36 * bit_length((old self).size()), @size() <= (old self).size() + 1
+  claim visits() <= budget.replacement * bit_length((old self).size())
+  claim @size() <= (old self).size() + 1
 
   if @by_key.swap_remove(key) is some(before) { @by_time.remove(before.item(key)) }
   if dated is some(after) {
@@ -163,8 +165,9 @@ pub fn Ledger.set_offset(edit self, setting: Setting) {
   }
 
   // It adds two steps at most, and then takes out those in between.
-  spec most = (old self).size() + 2
-  claim @size() <= most, visits() <= 40 * (2 + most - @size()) * bit_length(most)
+  spec most = (old self).size() + budget.steps_per_setting
+  claim @size() <= most
+  claim visits() <= budget.removal * (budget.setting + most - @size()) * bit_length(most)
 
   Setting { side, first, last, offset } = setting
   proof tree.bit_length_grows(@size(), most)
@@ -188,7 +191,8 @@ pub fn Ledger.set_offset(edit self, setting: Setting) {
     }
 
     invariant @size() <= most, bit_length(@size()) <= bit_length(most)
-    invariant visits() <= (76 + 40 * (most - @size())) * bit_length(most)
+    invariant visits()
+      <= (budget.placing_steps + budget.removal * (most - @size())) * bit_length(most)
     decreases @steps.size
 
     @set_step(side, step.time, 0)
@@ -206,7 +210,8 @@ fn Ledger.set_step(edit self, side: Side, time: Int, change: Amount) {
   }
 
   claim if change == 0 and (old @steps).has((side, time)) { @steps.size < (old @steps).size }
-  claim visits() <= 36 * bit_length((old self).size()), @size() <= (old self).size() + 1
+  claim visits() <= budget.replacement * bit_length((old self).size())
+  claim @size() <= (old self).size() + 1
 
   if @steps.swap_remove((side, time)) is some(before) {
     step = Item<K> { source: :step(side), time, change: before }
@@ -249,18 +254,21 @@ pub fn Ledger.close_up_to(
       }
   }
 
-  spec most = (old self).size() + 4
-  claim visits() <= 40 * (5 + most - @size()) * bit_length(most)
+  spec most = (old self).size() + budget.steps_per_closing
+  claim visits() <= budget.removal * (budget.ledger_closing + most - @size()) * bit_length(most)
 
   proof tree.bit_length_grows(@size(), most)
   closed = @take_entries(last)
-  prove visits() <= 40 * (most - 3 - @size()) * bit_length(most)
+  spec entries_cost = budget.listing + (old self).size() - @size()
+  prove visits() <= budget.removal * entries_cost * bit_length(most)
 
-  proof tree.bit_length_grows(@size() + 2, most)
+  spec floor_most = @size() + budget.steps_per_setting
+  proof tree.bit_length_grows(floor_most, most)
   @set_offset(Setting { side: :floor, first: Int.min_value(), last, offset: floor_offset })
-  prove visits() <= 40 * (1 + most - @size()) * bit_length(most)
+  spec floor_cost = budget.setting + floor_most - @size()
+  prove visits() <= budget.removal * (entries_cost + floor_cost) * bit_length(most)
 
-  proof tree.bit_length_grows(@size() + 2, most)
+  proof tree.bit_length_grows(@size() + budget.steps_per_setting, most)
   @set_offset(Setting { side: :ceiling, first: Int.min_value(), last, offset: ceiling_offset })
   closed
 }
@@ -268,7 +276,9 @@ pub fn Ledger.close_up_to(
 fn Ledger.take_entries(edit self, last: Int) -> List<Entry<K>> {
   claim @gave_up_entries(old self, last, result), @keeps_offsets(old self)
   claim @size() == (old self).size() - result.size
-  claim visits() <= (4 + 38 * result.size) * bit_length((old self).size())
+  claim visits()
+    <= (budget.listing_ends + (budget.walk + budget.replacement) * result.size)
+      * bit_length((old self).size())
 
   taken = @by_time.between(Int.min_value(), last)
   prove every key, dated in @by_key { taken.has(dated.with_key(key)) == (dated.time <= last) }
@@ -276,7 +286,9 @@ fn Ledger.take_entries(edit self, last: Int) -> List<Entry<K>> {
     invariant @keeps_offsets(old self)
     invariant every at, listed in taken { @by_key.has(listed.key) == (at >= index) }
     invariant @size() == (old self).size() - index
-    invariant visits() <= (4 + 2 * taken.size + 36 * index) * bit_length((old self).size())
+    invariant visits()
+      <= (budget.listing_ends + budget.walk * taken.size + budget.replacement * index)
+        * bit_length((old self).size())
     invariant every key, dated in @by_key { (old @by_key).get(key) == dated }
     invariant every key, dated in old @by_key { dated.time <= last or @by_key.has(key) }
     invariant every time: Int {

@@ -11,6 +11,7 @@ pub module
 part batches, offsets, rules, saving, proofs/levels
 
 import json { Json }
+import ./budget
 import ./forecast
 import ./ledger { Dated, Draft, Ledger, Setting }
 import ./settings { add_shifts }
@@ -164,8 +165,11 @@ pub fn Plan.entries(self) -> List<Entry<K>> {
 pub fn Plan.entries_between(self, from: Int, to: Int) -> List<Entry<K>> {
   claim never panics except ["deep recursion"]
   claim terminates
-  claim if @has_fixed_limits() { tree.visits() <= 4 * @log_size() + result.size }
-  claim tree.visits() <= 2 * @log_size() * (2 + result.size)
+  claim if @has_fixed_limits() {
+    tree.visits() <= budget.listing_ends * @log_size() + result.size
+  }
+
+  claim tree.visits() <= (budget.listing_ends + budget.walk * result.size) * @log_size()
   claim every entry: Entry<K> {
     result.has(entry) == (@get(entry.key) == entry and from <= entry.time <= to)
   }
@@ -179,7 +183,7 @@ pub fn Plan.entries_between(self, from: Int, to: Int) -> List<Entry<K>> {
 pub fn Plan.level_at(self, time: Int) -> Int {
   claim never panics except ["deep recursion"]
   claim terminates
-  claim tree.visits() <= 2 * @log_size()
+  claim tree.visits() <= budget.walk * @log_size()
   claim result == @level(time)
   claim @allows(time, result)
 
@@ -190,7 +194,7 @@ pub fn Plan.level_at(self, time: Int) -> Int {
 pub fn Plan.limits_at(self, time: Int) -> Limits {
   claim never panics except ["deep recursion"]
   claim terminates
-  claim tree.visits() <= 4 * @log_size()
+  claim tree.visits() <= budget.limits * @log_size()
   claim @has_limits(time, result)
 
   @limits.at_offsets(@ledger.offset_at(:floor, time), @ledger.offset_at(:ceiling, time))
@@ -201,7 +205,7 @@ pub fn Plan.limits_at(self, time: Int) -> Limits {
 pub fn Plan.limits_between(self, from: Int, to: Int) -> List<Stretch> {
   claim never panics except ["deep recursion"]
   claim terminates
-  claim tree.visits() <= 12 * @log_size() * result.size
+  claim tree.visits() <= budget.listed_stretch * @log_size() * result.size
   claim if from > to { result.is_empty() } else { @lists_limits(result, from, to) }
 
   var stretches = List<Stretch>(), first = from
@@ -209,7 +213,7 @@ pub fn Plan.limits_between(self, from: Int, to: Int) -> List<Stretch> {
   loop {
     invariant from <= first <= to, @lists_limits(stretches, from, first - 1)
     invariant if stretches.last() is some(before) { not @has_limits(first, before.limits()) }
-    invariant tree.visits() <= 12 * @log_size() * stretches.size
+    invariant tree.visits() <= budget.listed_stretch * @log_size() * stretches.size
     decreases to - first
 
     Limits { floor, ceiling } = @limits_at(first)
@@ -224,7 +228,7 @@ pub fn Plan.limits_between(self, from: Int, to: Int) -> List<Stretch> {
 pub fn Plan.largest_withdrawal(self, time: Int) -> Amount {
   claim never panics except ["deep recursion"]
   claim terminates
-  claim tree.visits() <= 1 + 12 * @log_size()
+  claim tree.visits() <= 1 + budget.search * @log_size()
   claim result >= 0, @fits(time, -result), not @fits(time, -result - 1)
 
   @ledger.by_time.extremes(time, Int.max_value()).low - @allowed_reach().low
@@ -234,7 +238,7 @@ pub fn Plan.largest_withdrawal(self, time: Int) -> Amount {
 pub fn Plan.largest_deposit(self, time: Int) -> Amount {
   claim never panics except ["deep recursion"]
   claim terminates
-  claim tree.visits() <= 1 + 12 * @log_size()
+  claim tree.visits() <= 1 + budget.search * @log_size()
   claim result >= 0, @fits(time, result), not @fits(time, result + 1)
 
   @allowed_reach().high - @ledger.by_time.extremes(time, Int.max_value()).high
@@ -245,7 +249,7 @@ pub fn Plan.largest_deposit(self, time: Int) -> Amount {
 pub fn Plan.earliest_fit(self, change: Amount, from: Int) -> Int? {
   claim never panics except ["deep recursion"]
   claim terminates
-  claim tree.visits() <= 1 + 12 * @log_size()
+  claim tree.visits() <= 1 + budget.search * @log_size()
   claim if result is some(earliest) { earliest >= from }
   claim every time: Int {
     if time >= from {
@@ -429,7 +433,7 @@ pub fn Plan.close_up_to(edit self, last: Int) -> List<Entry<K>> {
     result.has(entry) == ((old self).get(entry.key) == entry and entry.time <= last)
   }
 
-  proof tree.bit_length_grows(@ledger.size(), @ledger.size() + 4)
+  proof tree.bit_length_grows(@ledger.size(), @ledger.size() + budget.steps_per_closing)
   level = @level_at(last)
 
   // An offset of 0 puts a limit back to the one that the plan was made with.

@@ -290,17 +290,18 @@ spec fn Saved.is_misused_as(self, refusal: Refusal<K>) -> Bool {
 pub spec fn Plan.has_fixed_limits(self) -> Bool { @ledger.steps.is_empty() }
 
 // About log2 of the number of entries and steps. A stretch begins with two steps at most. The
-// limits on each call's visits are multiples of it.
+// limits on each call's visits are multiples of it, which budget.stet works out.
 pub spec fn Plan.log_size(self) -> Int { tree.bit_length(@ledger.size()) }
 
 // The most nodes that a batch with no settings may visit: for each edit, a multiple of log2 of the
 // most entries and steps that the plan could hold along the way.
 pub spec fn Plan.max_visits(self, edit_count: Int) -> Int {
-  70 * edit_count * tree.bit_length(@ledger.size() + edit_count)
+  budget.entry_edit * edit_count * tree.bit_length(@ledger.size() + edit_count)
 }
 
 // The most nodes that closing may visit: a multiple of log2 of the most entries and steps that the
 // plan could hold along the way, and as many again for each one fewer that it's left with.
 pub spec fn Plan.max_closing_visits(self, before: Plan<K>) -> Int {
-  40 * (10 + before.ledger.size() - @ledger.size()) * tree.bit_length(before.ledger.size() + 4)
+  most = before.ledger.size() + budget.steps_per_closing
+  budget.removal * (budget.closing + most - @ledger.size()) * tree.bit_length(most)
 }

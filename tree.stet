@@ -8,6 +8,7 @@
 
 part tree_rules, proofs/tree
 
+import ./budget
 import ./span { Span }
 import ./tracks { Side, Totals, Track, TrackSet }
 
@@ -155,7 +156,7 @@ pub fn Tree.extremes(self, from: Int, to: Int) -> Span {
   require from <= to
   proved require @is_sound()
   claim @has_extremes(from, to, result)
-  claim visits() <= 1 + 2 * @edge_walk(from, to)
+  claim visits() <= 1 + budget.path_per_level * @edge_walk(from, to)
 
   :node(node) = self else return Span.only(0)
   visit()
@@ -168,7 +169,7 @@ fn Node.extremes_of_children(self, from: Int, to: Int) -> Span {
   require from <= to
   proved require @has_sound_parts()
   claim @has_extremes(from, to, result)
-  claim visits() <= 2 + 2 * @edge_walk_below(from, to)
+  claim visits() <= budget.refresh + budget.path_per_level * @edge_walk_below(from, to)
 
   proof splits_at_item(self)
   if to < @item.time { return @left.extremes(from, to) }
@@ -188,7 +189,10 @@ pub fn Tree.first_outside(self, from: Int, to: Int, allowed: Span) -> Int? {
     @stays_in(allowed, from, to)
   }
 
-  claim visits() <= 1 + 2 * @edge_walk(from, to) + if result is none { 0 } else { 2 * @height() }
+  claim visits()
+    <= 1
+      + budget.path_per_level * @edge_walk(from, to)
+      + if result is none { 0 } else { budget.path_per_level * @height() }
 
   :node(node) = self else return if allowed.contains(Span.only(0)) { none } else { from }
   visit()
@@ -217,7 +221,10 @@ pub fn Tree.last_outside(self, from: Int, to: Int, allowed: Span) -> Int? {
     @stays_in(allowed, from, to)
   }
 
-  claim visits() <= 1 + 2 * @edge_walk(from, to) + if result is none { 0 } else { 2 * @height() }
+  claim visits()
+    <= 1
+      + budget.path_per_level * @edge_walk(from, to)
+      + if result is none { 0 } else { budget.path_per_level * @height() }
 
   :node(node) = self else return if allowed.contains(Span.only(0)) { none } else { to }
   visit()
@@ -329,7 +336,7 @@ pub fn Tree.insert(edit self, take item: Item<K>) {
 
   claim @is_sound(), @size() == (old self).size() + 1
   claim @entry_count() == (old self).entry_count() + (old item).entry_count()
-  claim visits() <= 9 * (old self).height()
+  claim visits() <= budget.edit_per_level * (old self).height()
   claim every other: Item<K> { @has(other) == ((old self).has(other) or other == old item) }
   claim every track: Track, time: Int {
     @sum_at(track, time) == (old self).sum_at(track, time) + (old item).change_by(track, time)
@@ -350,7 +357,7 @@ pub fn Tree.remove(edit self, item: Item<K>) {
   proved require @is_sound(), @has(item)
   claim @is_sound(), @size() == (old self).size() - 1
   claim @entry_count() == (old self).entry_count() - item.entry_count()
-  claim visits() <= 9 * (old self).height()
+  claim visits() <= budget.edit_per_level * (old self).height()
   claim every other: Item<K> { @has(other) == ((old self).has(other) and other != item) }
   claim every track: Track, time: Int {
     @sum_at(track, time) == (old self).sum_at(track, time) - item.change_by(track, time)
@@ -378,7 +385,7 @@ fn Tree.pop_first(edit self) -> Item<K> {
   proved require @is_sound(), self is :node(_)
   claim @is_sound(), @size() == (old self).size() - 1
   claim @entry_count() == (old self).entry_count() - result.entry_count()
-  claim visits() <= 9 * (old self).height()
+  claim visits() <= budget.edit_per_level * (old self).height()
   claim every other: Item<K> { (old self).has(other) == (@has(other) or other == result) }
   claim every other: Item<K> {
     if @has(other) { result.precedes(other) }
@@ -407,7 +414,7 @@ fn Tree.pop_first(edit self) -> Item<K> {
 fn Node.rebalance(edit self) {
   proved require @has_sound_parts()
   claim @is_sound(), @holds_same_as(old self)
-  claim visits() <= 8
+  claim visits() <= budget.rebalance
   spec taller = max((old @left).height(), (old @right).height())
   spec gap = taller - min((old @left).height(), (old @right).height())
   claim if (old @left).is_balanced() and (old @right).is_balanced() and gap <= 2 {
@@ -435,7 +442,7 @@ fn Node.rebalance(edit self) {
 fn Node.rotate_left(edit self) {
   proved require @has_sound_parts()
   claim @is_sound(), @holds_same_as(old self)
-  claim visits() <= 4
+  claim visits() <= budget.rotation
   claim old @right is :node(raised)
     and @left is :node(lowered)
     and identical(@right, raised.right)
@@ -456,7 +463,7 @@ fn Node.rotate_left(edit self) {
 fn Node.rotate_right(edit self) {
   proved require @has_sound_parts()
   claim @is_sound(), @holds_same_as(old self)
-  claim visits() <= 4
+  claim visits() <= budget.rotation
   claim old @left is :node(raised)
     and @right is :node(lowered)
     and identical(@left, raised.left)
@@ -477,7 +484,7 @@ fn Node.rotate_right(edit self) {
 fn Node.refresh(edit self) {
   proved require @has_sound_parts()
   claim @is_sound(), @has_right_height()
-  claim visits() <= 2
+  claim visits() <= budget.refresh
   claim identical(@left, old @left), identical(@item, old @item), identical(@right, old @right)
 
   proof children_meet_at_item(self)

@@ -192,7 +192,7 @@ spec fn Node.edge_walk_below(self, from: Int, to: Int) -> Int {
 }
 
 // No path is longer than twice the logarithm of the size.
-pub spec fn Tree.is_shallow(self) -> Bool { @height() <= 2 * bit_length(@size()) }
+pub spec fn Tree.is_shallow(self) -> Bool { @height() <= budget.walk * bit_length(@size()) }
 
 // The number of binary digits in a number, which is about its logarithm.
 pub spec fn bit_length(number: Int) -> Int {
@@ -202,7 +202,7 @@ pub spec fn bit_length(number: Int) -> Int {
 }
 
 // How many nodes a call has visited, which is the measure of its work. A visit runs no loop, and
-// only compares or copies a few keys.
+// only compares or copies a few keys. The limits on it are in budget.stet.
 //
 // `stet prove -v` calls the claims of a Plan method "weak" once one of them uses this. But the
 // stubs that it names, such as a `level_at` that returns 0, do fail the method's other claims.

@@ -5,8 +5,9 @@ part of levels
 // Checking a draft and committing it stay within `max_visits` together.
 proof fn fits_max_visits(size: Int, drafted: Int, edit_count: Int) {
   require size >= 0, 0 <= drafted <= edit_count
-  claim drafted * (2 + 28 * tree.bit_length(size)) + 36 * drafted * tree.bit_length(size + drafted)
-    <= 70 * edit_count * tree.bit_length(size + edit_count)
+  claim drafted * (budget.shifts_per_entry + budget.checked_entry * tree.bit_length(size))
+      + budget.replacement * drafted * tree.bit_length(size + drafted)
+    <= budget.entry_edit * edit_count * tree.bit_length(size + edit_count)
 
   tree.bit_length_grows(size, size + edit_count)
   tree.bit_length_grows(size + drafted, size + edit_count)
