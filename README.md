@@ -146,7 +146,7 @@ These hold for every plan, time and amount.
 
 ## What's tested
 - tests/model.tests compares plans with a plain list of entries and settings, before and after closing, saving and loading them. It uses small numbers, numbers at the ends of their ranges, and generated ones. It also loads values that no plan saved.
-- tests/limits.tests has worked examples of limits that change, tests/closing.tests of closing, and tests/saved.tests of saving.
+- tests/limits.tests has worked examples of limits that change, tests/closing.tests of closing, and tests/saving.tests of saving.
 - tests/doubles.tests passes generated plans, with numbers within ±10^15, through JSON whose numbers are rounded to doubles.
 - tests/sharing.tests has several callers draw at once on a plan that's behind a lock.
 - test/growth.stet fails if a call is far slower on a large plan than on a small one. Its plans touch their limits, one has 100,000 stretches, and its listings are short. It also compares large batches with small ones, with their times in several orders, and with settings that overlap, and large closings and loads with small ones.

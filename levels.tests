@@ -1,5 +1,6 @@
-// A tank of 100 that holds 50, then 10 from day 10, 90 from day 20 and 60 from day 30.
-fn tank() -> Plan<Text> {
+// A warehouse with room for 100, which holds 50, then 10 from day 10, 90 from day 20 and 60 from
+// day 30.
+fn warehouse() -> Plan<Text> {
   var plan = Plan<Text>.new(Limits { floor: 0, ceiling: 100 }, 50)
   plan.add("order", 10, -40)
   plan.add("delivery", 20, 80)
@@ -17,12 +18,12 @@ test "the opening level has to be within the limits" {
 }
 
 test "a change counts from its own time on" {
-  plan = tank()
+  plan = warehouse()
   expect [9, 10, 19, 20, 30, 999].map(day => plan.level_at(day)) == [50, 10, 10, 90, 60, 60]
 }
 
 test "entries are found by key, and listed by time and then by key" {
-  var plan = tank()
+  var plan = warehouse()
   plan.add("audit", 20, 0)
   expect plan.size() == 4
   expect plan.get("order") == Entry<Text> { key: "order", time: 10, change: -40 }
@@ -33,22 +34,22 @@ test "entries are found by key, and listed by time and then by key" {
 }
 
 test "an addition is refused for the first breach that it causes, however much later" {
-  var plan = tank()
+  var plan = warehouse()
   expect plan.add("x", 2, -11) fails :below_floor(Breach { time: 10, level: -1, limit: 0 })
   expect plan.add("x", 2, 11) fails :above_ceiling(Breach { time: 20, level: 101, limit: 100 })
   expect plan.add("x", 2, -70) fails :below_floor(Breach { time: 2, level: -20, limit: 0 })
   expect plan.add("order", 2, 0) fails :duplicate_key("order")
-  expect plan.entries() == tank().entries()
+  expect plan.entries() == warehouse().entries()
 }
 
 test "changes at the same time count together" {
-  var plan = tank()
+  var plan = warehouse()
   plan.add(each("a", "z"), 20, -60)
   expect plan.level_at(20) == 30
 }
 
 test "a removal is refused if later entries depend on it" {
-  var plan = tank()
+  var plan = warehouse()
   expect plan.remove("delivery") fails :below_floor(Breach { time: 30, level: -20, limit: 0 })
   expect plan.remove("order") fails :above_ceiling(Breach { time: 20, level: 130, limit: 100 })
   expect plan.remove("refund") fails :unknown_key("refund")
@@ -57,7 +58,7 @@ test "a removal is refused if later entries depend on it" {
 }
 
 test "a rescheduling is judged as one move, and not as a removal and an addition" {
-  var plan = tank()
+  var plan = warehouse()
   expect plan.reschedule("delivery", 31) fails :below_floor(Breach {
     time: 30,
     level: -20,
@@ -76,13 +77,13 @@ test "a rescheduling is judged as one move, and not as a removal and an addition
 }
 
 test "a batch is judged by the plan that it leaves" {
-  var plan = tank()
+  var plan = warehouse()
   plan.apply([:add("big order", 25, -500), :add("big delivery", 25, 500)])
   expect plan.size() == 5 and plan.level_at(25) == 90
 }
 
 test "each edit in a batch sees the keys that those before it leave" {
-  var plan = tank()
+  var plan = warehouse()
   plan.apply([:remove("order"), :add("order", 1, -45), :reschedule("order", 2)])
   expect plan.get("order") == Entry<Text> { key: "order", time: 2, change: -45 }
   expect plan.apply([:remove("export"), :remove("export")]) fails :unknown_key("export")
@@ -90,17 +91,17 @@ test "each edit in a batch sees the keys that those before it leave" {
 }
 
 test "a refused batch, an empty batch and a check all change nothing" {
-  var plan = tank()
+  var plan = warehouse()
   batch: List<Edit<Text>> = [:remove("export"), :add("x", 40, 11)]
   expect plan.apply(batch) fails :above_ceiling(Breach { time: 40, level: 101, limit: 100 })
   expect plan.check(batch) fails :above_ceiling(Breach { time: 40, level: 101, limit: 100 })
   plan.check(batch[..1])
   plan.apply([])
-  expect plan.entries() == tank().entries()
+  expect plan.entries() == warehouse().entries()
 }
 
 test "a saved plan loads in one batch, though its entries wouldn't be accepted one at a time" {
-  var plan = tank()
+  var plan = warehouse()
   plan.apply([:add("big delivery", 25, 500), :add("big order", 25, -500)])
   saved = plan.entries().map(entry => Edit<Text>.add(entry.key, entry.time, entry.change))
 
@@ -111,14 +112,14 @@ test "a saved plan loads in one batch, though its entries wouldn't be accepted o
 }
 
 test "the largest withdrawal and deposit allow for all that comes later" {
-  plan = tank()
+  plan = warehouse()
   days = [0, 19, 20, 29, 30]
   expect days.map(day => plan.largest_withdrawal(day)) == [10, 10, 60, 60, 60]
   expect days.map(day => plan.largest_deposit(day)) == [10, 10, 10, 10, 40]
 }
 
 test "an amount fits once nothing later stands in its way" {
-  plan = tank()
+  plan = warehouse()
   expect plan.earliest_fit(-10, 3) == 3
   expect plan.earliest_fit(-11, 3) == 20
   expect plan.earliest_fit(-11, 25) == 25

@@ -1,8 +1,8 @@
 // Worked examples of closing a plan's past.
 
 import levels { Breach, Entry }
-import ./saving { reloaded }
-import ./tank { barley, expect_same, least, most, orchard, stretch, tank, tanker }
+import ./helpers/reloading { reloaded }
+import ./helpers/tank { barley, expect_same_plan, least, most, orchard, stretch, tank, tanker }
 
 test "closing includes its own time, and closing again changes nothing" {
   var plan = tank()
@@ -15,7 +15,7 @@ test "closing includes its own time, and closing again changes nothing" {
   closed = plan
   for time in [12, 5] {
     expect plan.close_up_to(time).is_empty()
-    expect_same(plan, closed)
+    expect_same_plan(plan, closed)
   }
 }
 
@@ -124,7 +124,7 @@ test "an enlarged tank closes, and its closed times keep the higher ceiling" {
   closed = plan
   for time in [1000, 5, most] {
     expect plan.close_up_to(time).is_empty()
-    expect_same(plan, closed)
+    expect_same_plan(plan, closed)
   }
 }
 
@@ -181,7 +181,7 @@ test "a plan still loads once a setting has replaced the ceiling that its openin
   plan.apply([:add("spill", least, -500), :set_ceiling(least, most, 1000)])
   expect plan.opening == 1350
     and plan.limits_between(least, most) == [stretch(least, most, 100, 1000)]
-  expect_same(reloaded(plan), plan)
+  expect_same_plan(reloaded(plan), plan)
 }
 
 test "closing an earlier time again drops the kept ceiling, once the level no longer needs it" {

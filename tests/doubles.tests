@@ -2,8 +2,8 @@
 // that keeps numbers as doubles.
 
 import levels { Limits, Plan }
-import ./saving { reloaded_through_doubles }
-import ./tank { expect_same, least, most }
+import ./helpers/reloading { reloaded_through_doubles }
+import ./helpers/tank { expect_same_plan, least, most }
 
 type Number = Int where -1_000_000_000_000_000 <= it <= 1_000_000_000_000_000
 
@@ -32,6 +32,6 @@ test "a plan survives doubles, whatever was done to it" (
       }
     } catch _ {}
 
-    expect_same(reloaded_through_doubles(plan), plan)
+    expect_same_plan(reloaded_through_doubles(plan), plan)
   }
 }

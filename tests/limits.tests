@@ -1,36 +1,22 @@
 // Worked examples of limits that change over time.
 
-import levels { Breach, Edit, Limits, Plan, Stretch }
-import ./saving { reloaded }
-
-const least = Int.min_value()
-const most = Int.max_value()
-
-// The level is 600 until 11, 250 from 12 to 19, and 950 from 20 on.
-fn tank() -> Plan<Text> {
-  var plan = Plan<Text>.new(Limits { floor: 100, ceiling: 1000 }, 600)
-  plan.add("orchard", 12, -350)
-  plan.add("tanker", 20, 700)
-  plan
-}
-
-fn stretch(first: Int, last: Int, floor: Int, ceiling: Int) -> Stretch {
-  Stretch { first, last, floor, ceiling }
-}
+import levels { Breach, Edit, Limits, Plan }
+import ./helpers/reloading { reloaded }
+import ./helpers/tank { least, most, stretch, tank_without_barley }
 
 test "a floor is judged at the times that it covers, and changes nothing else" {
-  var plan = tank()
+  var plan = tank_without_barley()
   expect plan.set_floor(10, 30, 300) fails :below_floor(Breach { time: 12, level: 250, limit: 300 })
   expect plan.set_floor(15, 30, 300) fails :below_floor(Breach { time: 15, level: 250, limit: 300 })
   plan.set_floor(20, 30, 300)
   expect [19, 20, 30, 31].map(time => plan.limits_at(time).floor) == [100, 300, 300, 100]
   expect plan.limits_between(least, most).all(listed => listed.ceiling == 1000)
-  expect plan.size() == 2 and plan.entries() == tank().entries()
-  expect plan.limits == tank().limits
+  expect plan.size() == 2 and plan.entries() == tank_without_barley().entries()
+  expect plan.limits == tank_without_barley().limits
 }
 
 test "edits and searches go by a raised floor" {
-  var plan = tank()
+  var plan = tank_without_barley()
   plan.set_floor(30, 40, 800)
   expect [20, 40, 41].map(time => plan.largest_withdrawal(time)) == [150, 150, 850]
   expect plan.add("x", 20, -151) fails :below_floor(Breach { time: 30, level: 799, limit: 800 })
@@ -46,7 +32,7 @@ test "edits and searches go by a raised floor" {
 }
 
 test "a batch can lower the ceiling and move an entry out of its way" {
-  var plan = tank()
+  var plan = tank_without_barley()
   expect plan.set_ceiling(15, 24, 700) fails :above_ceiling(Breach {
     time: 20,
     level: 950,
@@ -64,7 +50,7 @@ test "a batch can lower the ceiling and move an entry out of its way" {
 }
 
 test "a ceiling can be raised for ever, and is kept when the plan is saved" {
-  var plan = tank()
+  var plan = tank_without_barley()
   expect plan.earliest_fit(400, 0) is none
   plan.set_ceiling(50, most, 1500)
   expect plan.largest_deposit(49) == 50 and plan.largest_deposit(50) == 550
@@ -84,7 +70,7 @@ test "a ceiling can be raised for ever, and is kept when the plan is saved" {
 }
 
 test "a listing splits where either limit changes, and nowhere else" {
-  var plan = tank()
+  var plan = tank_without_barley()
   plan.set_floor(0, 30, 200)
   plan.set_ceiling(25, 40, 980)
   plan.set_floor(10, 14, 150)
@@ -104,7 +90,7 @@ test "a listing splits where either limit changes, and nowhere else" {
 }
 
 test "a level that's past both limits is refused for the floor" {
-  var plan = tank()
+  var plan = tank_without_barley()
   expect plan.apply([:set_ceiling(5, 6, 500), :set_floor(5, 6, 700)]) fails :below_floor(Breach {
     time: 5,
     level: 600,
@@ -115,7 +101,7 @@ test "a level that's past both limits is refused for the floor" {
 }
 
 test "a later setting in a batch wins" {
-  var plan = tank()
+  var plan = tank_without_barley()
   expect plan.apply([:set_floor(0, 9, 2000), :set_floor(0, 8, 0)]) fails :below_floor(Breach {
     time: 9,
     level: 600,
@@ -127,7 +113,7 @@ test "a later setting in a batch wins" {
 }
 
 test "backward times rank with a misused key, ahead of any breach" {
-  var plan = tank()
+  var plan = tank_without_barley()
   var batch: List<Edit<Text>> = [:add("pond", 1, -900), :set_floor(9, 8, 200), :remove("nobody")]
   expect plan.apply(batch) fails :backward_times(9, 8)
   batch.swap(1, 2)

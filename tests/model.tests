@@ -5,7 +5,8 @@ import levels {
   Amount, BadOpening, Breach, Edit, Entry, Limits, Plan, Refusal, Saved, SavedStretch, Stretch,
 }
 import random
-import ./saving { reloaded }
+import ./helpers/reloading { reloaded }
+import ./helpers/tank { least, most }
 
 const last_day = 7
 
@@ -37,8 +38,6 @@ fn small_scale() -> Scale {
   }
 }
 
-const least = Int.min_value()
-const most = Int.max_value()
 const edges: List<Int> = [least, least + 1, -1, 0, 1, most - 2, most - 1, most]
 
 // Each change but the two largest takes a level from one of the edges to another.
@@ -217,7 +216,7 @@ fn forecast_of(plan: Plan<Int>, edits: [Edit<Int>]) -> Refusal<Int>? {
   none
 }
 
-fn expect_same(plan: Plan<Int>, model: Model, change: Amount) {
+fn expect_matches_model(plan: Plan<Int>, model: Model, change: Amount) {
   in_order = model.entries.sorted_by(entry => (entry.time, entry.key))
   expect plan.limits == model.limits and plan.opening == model.opening
   expect plan.size() == model.entries.size
@@ -262,8 +261,8 @@ fn expect_agreement(limits: Limits, opening: Int, scale: Scale, steps: Steps, cl
   for day in closings {
     take_steps(edit plan, edit model, scale, steps)
     close_both(edit plan, edit model, scale.times[day])
-    expect_same(plan, model, 1)
-    expect_same(reloaded(plan), model, -1)
+    expect_matches_model(plan, model, 1)
+    expect_matches_model(reloaded(plan), model, -1)
   }
 }
 
@@ -276,11 +275,11 @@ fn take_steps(edit plan: Plan<Int>, edit model: Model, scale: Scale, steps: Step
     expected = model.apply(batch)
     expect forecast_of(plan, batch) == expected
     expect refusal_of(edit plan, batch) == expected
-    expect_same(plan, model, scale.change(probe))
+    expect_matches_model(plan, model, scale.change(probe))
     batch.clear()
   }
 
-  expect_same(reloaded(plan), model, 1)
+  expect_matches_model(reloaded(plan), model, 1)
 }
 
 test "a plan agrees with a plain list" (
@@ -363,7 +362,7 @@ test "any value is loaded or refused as the plain list takes its batch" (
 
     panic("a bad value was loaded")
   } else {
-    expect_same(Plan<Int>.load(saved), model, 1)
+    expect_matches_model(Plan<Int>.load(saved), model, 1)
   }
 }
 
@@ -388,11 +387,11 @@ test "a long run with a deep tree agrees with a plain list" {
     }
 
     expect refusal_of(edit plan, batch) == model.apply(batch)
-    if round % 25 == 0 { expect_same(plan, model, rng.below(13) - 6) }
+    if round % 25 == 0 { expect_matches_model(plan, model, rng.below(13) - 6) }
   }
 
   expect plan.size() > 100
-  expect_same(reloaded(plan), model, 1)
+  expect_matches_model(reloaded(plan), model, 1)
 }
 
 // Most of the generated steps above are refused at this scale, so their plans stay small. Here a
@@ -417,11 +416,11 @@ test "a long run at the ends of every range agrees with a plain list" {
     }
 
     expect refusal_of(edit plan, batch) == model.apply(batch)
-    if round % 50 == 0 { expect_same(plan, model, change) }
+    if round % 50 == 0 { expect_matches_model(plan, model, change) }
   }
 
   expect plan.size() > 200
-  expect_same(reloaded(plan), model, 1)
+  expect_matches_model(reloaded(plan), model, 1)
 }
 
 // Settings here are mostly short and close to the level, so that many stretches build up and they
@@ -446,11 +445,11 @@ test "a long run with many stretches agrees with a plain list" {
     }
 
     expect refusal_of(edit plan, batch) == model.apply(batch)
-    if round % 100 == 99 { expect_same(plan, model, rng.below(13) - 6) }
+    if round % 100 == 99 { expect_matches_model(plan, model, rng.below(13) - 6) }
   }
 
   expect plan.size() > 15 and plan.limits_between(0, 47).size > 25
-  expect_same(reloaded(plan), model, 1)
+  expect_matches_model(reloaded(plan), model, 1)
 }
 
 // The limits that it's made with are tight, and settings often loosen them, so that some closings
@@ -476,9 +475,9 @@ test "a plan that's closed every night agrees with a plain list" {
     close_both(edit plan, edit model, today)
     if plan.limits_at(least) != limits { kept += 1 }
     expect reloaded(plan).save() == plan.save()
-    if today % 10 == 9 { expect_same(plan, model, rng.below(13) - 6) }
+    if today % 10 == 9 { expect_matches_model(plan, model, rng.below(13) - 6) }
   }
 
   expect 5 < kept < 45
-  expect_same(reloaded(plan), model, 1)
+  expect_matches_model(reloaded(plan), model, 1)
 }

@@ -2,7 +2,7 @@
 
 import cores
 import levels { Plan }
-import ./tank { tank }
+import ./helpers/tank { tank }
 
 type Reservoir { plan: Plan<Text> }
 

@@ -1,4 +1,4 @@
-// The tank that the worked examples of closing and saving start from.
+// The tank that the worked examples start from, and ways to describe and compare plans.
 
 import levels { Entry, Limits, Plan, Stretch }
 
@@ -16,11 +16,18 @@ pub fn tank() -> Plan<Text> {
   plan
 }
 
+// The level stays at 950 from 20 on.
+pub fn tank_without_barley() -> Plan<Text> {
+  var plan = tank()
+  plan.remove(barley.key)
+  plan
+}
+
 pub fn stretch(first: Int, last: Int, floor: Int, ceiling: Int) -> Stretch {
   Stretch { first, last, floor, ceiling }
 }
 
-pub fn expect_same(plan: Plan<Text>, other: Plan<Text>) {
+pub fn expect_same_plan(plan: Plan<Text>, other: Plan<Text>) {
   expect plan.limits == other.limits and plan.opening == other.opening
   expect plan.entries() == other.entries()
   expect plan.limits_between(least, most) == other.limits_between(least, most)
