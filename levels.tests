@@ -100,17 +100,6 @@ test "a refused batch, an empty batch and a check all change nothing" {
   expect plan.entries() == warehouse().entries()
 }
 
-test "a saved plan loads in one batch, though its entries wouldn't be accepted one at a time" {
-  var plan = warehouse()
-  plan.apply([:add("big delivery", 25, 500), :add("big order", 25, -500)])
-  saved = plan.entries().map(entry => Edit<Text>.add(entry.key, entry.time, entry.change))
-
-  var loaded = Plan<Text>.new(plan.limits, plan.opening)
-  expect loaded.check(saved[..3]) fails :above_ceiling(Breach { time: 25, level: 590, limit: 100 })
-  loaded.apply(saved)
-  expect loaded.entries() == plan.entries() and loaded.level_at(25) == 90
-}
-
 test "the largest withdrawal and deposit allow for all that comes later" {
   plan = warehouse()
   days = [0, 19, 20, 29, 30]

@@ -2,8 +2,9 @@
 // that scanned the entries would keep this from finishing. An argument sets the number of entries,
 // and of stretches.
 
-import levels { Edit, Entry, Limits, Plan }
+import levels { Entry, Limits, Plan }
 import random
+import /tests/helpers/pieces { reloaded_in_pieces }
 
 const limits = Limits { floor: 0, ceiling: 1_000_000 }
 
@@ -35,9 +36,8 @@ fn run(size: Int, times: Int) {
   })
 
   start = Clock.monotonic()
-  var rebuilt = Plan<Int>.new(limits, 500_000)
-  rebuilt.apply(plan.entries().map(entry => Edit<Int>.add(entry.key, entry.time, entry.change)))
-  Console.print("  entries, then one batch of them all: {Clock.monotonic() - start}")
+  rebuilt = reloaded_in_pieces(plan)
+  Console.print("  saving and loading in pieces: {Clock.monotonic() - start}")
   confirm(rebuilt.size() == size and rebuilt.entries() == plan.entries(), "the rebuilt plan")
 
   timed("  remove", size, key => plan.remove(key))
@@ -57,16 +57,9 @@ fn run_with_stretches(size: Int) {
     confirm(plan.earliest_fit(-plan.largest_withdrawal(time) - 1, time) != time, "one more fits")
   })
 
-  start = Clock.monotonic()
   stretches = plan.limits_between(least, most)
-  var edits = plan.entries().map(entry => Edit<Int>.add(entry.key, entry.time, entry.change))
-  for stretch in stretches {
-    edits.push(:set_floor(stretch.first, stretch.last, stretch.floor))
-    edits.push(:set_ceiling(stretch.first, stretch.last, stretch.ceiling))
-  }
-
-  var pieced = Plan<Int>.new(limits, 500_000)
-  pieced.apply(edits)
+  start = Clock.monotonic()
+  pieced = reloaded_in_pieces(plan)
   Console.print("  saving and loading in pieces: {Clock.monotonic() - start}")
   confirm(stretches.size == size + 2, "the number of stretches")
   confirm(pieced.limits_between(least, most) == stretches, "the limits loaded in pieces")

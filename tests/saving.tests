@@ -2,6 +2,7 @@
 
 import json
 import levels { BadOpening, Breach, Entry, Limits, Plan, Saved, SavedStretch }
+import ./helpers/pieces { additions_of, reloaded_in_pieces }
 import ./helpers/reloading { reloaded_through_doubles }
 import ./helpers/tank { barley, least, most, stretch, tank }
 
@@ -126,4 +127,19 @@ test "a loaded plan works like any other, and shares nothing with the first or t
   loaded.remove("barley")
   expect loaded.largest_withdrawal(20) == 550
   expect plan.largest_withdrawal(20) == 50 and saved.entries.size == 3
+}
+
+test "pieces load in one batch, though their entries wouldn't be accepted one at a time" {
+  var plan = tank()
+  plan.apply([:add("big delivery", 25, 500), :add("big order", 25, -500)])
+
+  empty = Plan<Text>.new(plan.limits, plan.opening)
+  expect empty.check(additions_of(plan)[..3]) fails :above_ceiling(Breach {
+    time: 25,
+    level: 1450,
+    limit: 1000,
+  })
+
+  loaded = reloaded_in_pieces(plan)
+  expect loaded.entries() == plan.entries() and loaded.level_at(25) == 950
 }
