@@ -5,83 +5,108 @@
 import levels { Entry, Limits, Plan }
 import random
 import /tests/helpers/pieces { reloaded_in_pieces }
+import ./timing { confirm, time_of }
 
 const limits = Limits { floor: 0, ceiling: 1_000_000 }
+const least = Int.min_value()
+const most = Int.max_value()
 
-fn timed<E>(name: Str, size: Int, step: fn(Int) fails E) fails E {
-  start = Clock.monotonic()
-  for index in 0..size { step(index) }
-  Console.print("{name}: {(Clock.monotonic() - start).micros() * 1000 / size} ns each")
+// Takes a step for each number up to `count`, and prints the average time.
+fn timed<E>(name: Str, count: Int, step: fn(Int) fails E) fails E {
+  total = time_of(() => {
+    for index in 0..count { step(index) }
+  })
+
+  Console.print("  {name}: {total.micros() * 1000 / count} ns each")
 }
 
-fn confirm(holds: Bool, what: Str) {
-  if not holds { panic("wrong: {what}") }
+fn timed_once<T, E>(name: Str, work: fn() -> T fails E) -> T fails E {
+  start = Clock.monotonic()
+  answer = work()
+  Console.print("  {name}: {Clock.monotonic() - start}")
+  answer
+}
+
+fn time_withdrawals(plan: Plan<Int>, times: Int, edit rng: random.Rng) {
+  timed("largest_withdrawal, then earliest_fit", plan.size(), _ => {
+    time = rng.below(times)
+    confirm(plan.earliest_fit(-plan.largest_withdrawal(time) - 1, time) != time, "one more fits")
+  })
 }
 
 fn run(size: Int, times: Int) {
   Console.print("{size} entries over {times} times")
   var plan = Plan<Int>.new(limits, 500_000), rng = random.new(1)
-  timed("  add", size, key => plan.add(key, rng.below(times), rng.below(21) - 10))
-  timed("  reschedule", size, key => plan.reschedule(key, rng.below(times)))
-  timed("  level_at", size, _ => confirm(plan.level_at(rng.below(times)) > 0, "level"))
-  timed("  largest_withdrawal, then earliest_fit", size, _ => {
-    time = rng.below(times)
-    confirm(plan.earliest_fit(-plan.largest_withdrawal(time) - 1, time) != time, "one more fits")
-  })
-
-  timed("  largest_deposit, then a refused add", size, _ => {
+  timed("add", size, key => plan.add(key, rng.below(times), rng.below(21) - 10))
+  timed("reschedule", size, key => plan.reschedule(key, rng.below(times)))
+  timed("level_at", size, _ => confirm(plan.level_at(rng.below(times)) > 0, "level"))
+  time_withdrawals(plan, times, edit rng)
+  timed("largest_deposit, then a refused add", size, _ => {
     time = rng.below(times)
     plan.add(-1, time, plan.largest_deposit(time) + 1) catch :above_ceiling(_) { return }
     panic("an overflow was accepted")
   })
 
-  start = Clock.monotonic()
-  rebuilt = reloaded_in_pieces(plan)
-  Console.print("  saving and loading in pieces: {Clock.monotonic() - start}")
+  rebuilt = timed_once("saving and loading in pieces", () => reloaded_in_pieces(plan))
   confirm(rebuilt.size() == size and rebuilt.entries() == plan.entries(), "the rebuilt plan")
 
-  timed("  remove", size, key => plan.remove(key))
+  timed("remove", size, key => plan.remove(key))
   confirm(plan.size() == 0 and plan.largest_withdrawal(0) == 500_000, "the emptied plan")
 }
 
 fn run_with_stretches(size: Int) {
   Console.print("{size} entries among {size} stretches")
-  (least, most) = (Int.min_value(), Int.max_value())
-  var plan = Plan<Int>.new(limits, 500_000), rng = random.new(1)
-  timed("  set_floor", size, day => plan.set_floor(day, day, 1000 + day % 7))
-  timed("  set_ceiling", size, day => plan.set_ceiling(day, day, 900_000 + day % 5))
-  timed("  add", size, key => plan.add(key, rng.below(size), rng.below(21) - 10))
-  timed("  limits_at", size, _ => confirm(plan.limits_at(rng.below(size)).floor >= 1000, "floor"))
-  timed("  largest_withdrawal, then earliest_fit", size, _ => {
-    time = rng.below(size)
-    confirm(plan.earliest_fit(-plan.largest_withdrawal(time) - 1, time) != time, "one more fits")
-  })
+  var rng = random.new(1)
+  var plan = time_building(size, edit rng)
+  timed("limits_at", size, _ => confirm(plan.limits_at(rng.below(size)).floor >= 1000, "floor"))
+  time_withdrawals(plan, size, edit rng)
 
+  var loaded = time_loading(plan)
+  time_closing(edit loaded)
+  time_clearing(edit plan)
+}
+
+// Each day has a stretch of its own, and the entries fall on random days.
+fn time_building(days: Int, edit rng: random.Rng) -> Plan<Int> {
+  var plan = Plan<Int>.new(limits, 500_000)
+  timed("set_floor", days, day => plan.set_floor(day, day, 1000 + day % 7))
+  timed("set_ceiling", days, day => plan.set_ceiling(day, day, 900_000 + day % 5))
+  timed("add", days, key => plan.add(key, rng.below(days), rng.below(21) - 10))
+  confirm(plan.limits_between(least, most).size == days + 2, "the number of stretches")
+  plan
+}
+
+// Saves and loads the plan in both ways, and returns what `load` made.
+fn time_loading(plan: Plan<Int>) -> Plan<Int> {
   stretches = plan.limits_between(least, most)
-  start = Clock.monotonic()
-  pieced = reloaded_in_pieces(plan)
-  Console.print("  saving and loading in pieces: {Clock.monotonic() - start}")
-  confirm(stretches.size == size + 2, "the number of stretches")
+  pieced = timed_once("saving and loading in pieces", () => reloaded_in_pieces(plan))
   confirm(pieced.limits_between(least, most) == stretches, "the limits loaded in pieces")
 
-  saving = Clock.monotonic()
-  var loaded = Plan<Int>.load(plan.save())
-  Console.print("  save, then load: {Clock.monotonic() - saving}")
+  loaded = timed_once("save, then load", () => Plan<Int>.load(plan.save()))
   confirm(loaded.limits_between(least, most) == stretches, "the loaded limits")
+  confirm(
+    loaded.entries() == plan.entries() and loaded.opening == plan.opening,
+    "the loaded entries",
+  )
+  loaded
+}
 
-  // It's closed one day at a time for the first half, and then all at once.
+// Closes one day at a time for the first half, and then the rest at once.
+fn time_closing(edit plan: Plan<Int>) {
+  (entries, final_level) = (plan.entries(), plan.level_at(most))
   var archive = List<Entry<Int>>()
-  timed("  close_up_to", size / 2, day => archive.append(loaded.close_up_to(day)))
-  closing = Clock.monotonic()
-  archive.append(loaded.close_up_to(most))
-  Console.print("  closing the other half: {Clock.monotonic() - closing}")
-  confirm(archive == plan.entries() and loaded.size() == 0, "the archive")
-  confirm(loaded.opening == plan.level_at(most), "the level that was carried forward")
-  confirm(loaded.limits_between(least, most).size == 1, "the limits of the closed plan")
+  timed("close_up_to", entries.size / 2, day => archive.append(plan.close_up_to(day)))
+  timed_once("closing the other half", () => archive.append(plan.close_up_to(most)))
+  confirm(archive == entries and plan.size() == 0, "the archive")
+  confirm(plan.opening == final_level, "the level that was carried forward")
+  confirm(plan.limits_between(least, most).size == 1, "the limits of the closed plan")
+}
 
-  clearing = Clock.monotonic()
-  plan.apply([:set_floor(least, most, 1), :set_ceiling(least, most, 999_999)])
-  Console.print("  setting both limits for all time: {Clock.monotonic() - clearing}")
+fn time_clearing(edit plan: Plan<Int>) {
+  timed_once("setting both limits for all time", () => {
+    plan.apply([:set_floor(least, most, 1), :set_ceiling(least, most, 999_999)])
+  })
+
   confirm(plan.limits_between(least, most).size == 1, "the limits that replaced them all")
 }
 
@@ -89,12 +114,12 @@ fn run_with_stretches(size: Int) {
 fn run_enlarged(size: Int) {
   Console.print("{size} nights in an enlarged tank")
   var plan = Plan<Int>.new(limits, 500_000)
-  plan.apply([:set_ceiling(0, Int.max_value(), 2_000_000), :add(-1, 0, 1_000_000)])
+  plan.apply([:set_ceiling(0, most, 2_000_000), :add(-1, 0, 1_000_000)])
   for day in 0..size {
     plan.add(day, day, if day % 2 == 0 { 1 } else { -1 })
   }
 
-  timed("  close_up_to", size, day => confirm(not plan.close_up_to(day).is_empty(), "the night"))
+  timed("close_up_to", size, day => confirm(not plan.close_up_to(day).is_empty(), "the night"))
 
   saved = plan.save()
   confirm(saved.entries.is_empty() and saved.stretches.size == 1, "what's left after closing")

@@ -242,11 +242,31 @@ fn expect_matches_model(plan: Plan<Int>, model: Model, change: Amount) {
   }
 }
 
-fn close_both(edit plan: Plan<Int>, edit model: Model, day: Int) {
-  past = model.entries.filter(entry => entry.time <= day)
-  expect plan.close_up_to(day) == past.sorted_by(entry => (entry.time, entry.key))
-  model = model.closed_up_to(day)
-  expect model.first_breach() is none
+// A plan and its model, which are given the same calls and expected to give the same answers.
+type Twins { plan: Plan<Int>, model: Model }
+
+fn Twins.new(limits: Limits, opening: Int, times: [Int]) -> Twins {
+  Twins { plan: Plan<Int>.new(limits, opening), model: Model { limits, opening, times } }
+}
+
+fn Twins.apply(edit self, batch: [Edit<Int>]) {
+  expected = @model.apply(batch)
+  expect forecast_of(@plan, batch) == expected
+  expect refusal_of(edit @plan, batch) == expected
+}
+
+fn Twins.close_up_to(edit self, day: Int) {
+  past = @model.entries.filter(entry => entry.time <= day)
+  expect @plan.close_up_to(day) == past.sorted_by(entry => (entry.time, entry.key))
+  @model = @model.closed_up_to(day)
+  expect @model.first_breach() is none
+}
+
+// The change is the one whose earliest fit is compared.
+fn Twins.expect_match(self, change: Amount) { expect_matches_model(@plan, @model, change) }
+
+fn Twins.expect_match_reloaded(self, change: Amount) {
+  expect_matches_model(reloaded(@plan), @model, change)
 }
 
 // Most batches are short, since a long random one nearly always misuses a key.
@@ -256,30 +276,27 @@ type Steps = List<(Step, BatchSize, Small)>
 
 // Takes the steps, closes the plan, and does both again with what's left.
 fn expect_agreement(limits: Limits, opening: Int, scale: Scale, steps: Steps, closings: [Day; 2]) {
-  var plan = Plan<Int>.new(limits, opening)
-  var model = Model { limits, opening, times: scale.times_to_try() }
+  var twins = Twins.new(limits, opening, scale.times_to_try())
   for day in closings {
-    take_steps(edit plan, edit model, scale, steps)
-    close_both(edit plan, edit model, scale.times[day])
-    expect_matches_model(plan, model, 1)
-    expect_matches_model(reloaded(plan), model, -1)
+    twins.take_steps(scale, steps)
+    twins.close_up_to(scale.times[day])
+    twins.expect_match(1)
+    twins.expect_match_reloaded(-1)
   }
 }
 
-fn take_steps(edit plan: Plan<Int>, edit model: Model, scale: Scale, steps: Steps) {
+fn Twins.take_steps(edit self, scale: Scale, steps: Steps) {
   var batch = List<Edit<Int>>()
   for (step, batch_size, probe) in steps {
-    batch.push(model.edit_for(step, scale))
+    batch.push(@model.edit_for(step, scale))
     if batch.size < batch_size { continue }
 
-    expected = model.apply(batch)
-    expect forecast_of(plan, batch) == expected
-    expect refusal_of(edit plan, batch) == expected
-    expect_matches_model(plan, model, scale.change(probe))
+    @apply(batch)
+    @expect_match(scale.change(probe))
     batch.clear()
   }
 
-  expect_matches_model(reloaded(plan), model, 1)
+  @expect_match_reloaded(1)
 }
 
 test "a plan agrees with a plain list" (
@@ -366,17 +383,28 @@ test "any value is loaded or refused as the plain list takes its batch" (
   }
 }
 
+// Plays some rounds, with the same random numbers each time, and returns the plan that they leave.
+// It has to match its model after it's saved and loaded too.
+fn long_run<E>(
+  take twins: Twins,
+  rounds: Int,
+  play: fn(edit Twins, edit random.Rng, Int) fails E,
+) -> Plan<Int> {
+  var rng = random.new(1)
+  for round in 0..rounds { play(edit twins, edit rng, round) }
+  twins.expect_match_reloaded(1)
+  twins.plan
+}
+
 test "a long run with a deep tree agrees with a plain list" {
   set_time_limit(120s)
-  limits = Limits { floor: -15, ceiling: 20 }
-  var plan = Plan<Int>.new(limits), rng = random.new(1)
-  var model = Model { limits, opening: 0, times: small_scale().times_to_try() }
-  for round in 0..1500 {
+  start = Twins.new(Limits { floor: -15, ceiling: 20 }, 0, small_scale().times_to_try())
+  plan = long_run(start, 1500, (edit twins, edit rng, round) => {
     var batch = List<Edit<Int>>()
     for _ in 0..=rng.below(3) {
       (key, day) = (rng.below(200), rng.below(last_day + 1))
       batch.push(
-        if plan.get(key) is none {
+        if twins.plan.get(key) is none {
           :add(key, day, rng.below(13) - 6)
         } else if rng.below(3) == 0 {
           :remove(key)
@@ -386,12 +414,11 @@ test "a long run with a deep tree agrees with a plain list" {
       )
     }
 
-    expect refusal_of(edit plan, batch) == model.apply(batch)
-    if round % 25 == 0 { expect_matches_model(plan, model, rng.below(13) - 6) }
-  }
+    twins.apply(batch)
+    if round % 25 == 0 { twins.expect_match(rng.below(13) - 6) }
+  })
 
   expect plan.size() > 100
-  expect_matches_model(reloaded(plan), model, 1)
 }
 
 // Most of the generated steps above are refused at this scale, so their plans stay small. Here a
@@ -399,57 +426,51 @@ test "a long run with a deep tree agrees with a plain list" {
 test "a long run at the ends of every range agrees with a plain list" {
   set_time_limit(120s)
   (limits, scale) = (Limits { floor: least, ceiling: most }, extreme_scale())
-  opening = each(least, 0, most)
-  var plan = Plan<Int>.new(limits, opening), rng = random.new(1)
-  var model = Model { limits, opening, times: scale.times_to_try() }
-  for round in 0..400 {
+  start = Twins.new(limits, each(least, 0, most), scale.times_to_try())
+  plan = long_run(start, 400, (edit twins, edit rng, round) => {
     (time, change) = (scale.times[rng.below(last_day + 1)], scale.change(rng.below(13) - 6))
-    key = rng.choice(model.entries)?.key else 0
+    key = rng.choice(twins.model.entries)?.key else 0
 
     // A pair's gain is ordered before all the losses at its time.
     batch: List<Edit<Int>> = match rng.below(6) {
       0 | 1 => [:add(round, time, change.abs()), :add(round + 1000, time, -change.abs())]
       2 => [:add(round, time, change)]
-      3 => [:add(round, time, -plan.largest_withdrawal(time))]
+      3 => [:add(round, time, -twins.plan.largest_withdrawal(time))]
       4 => [:reschedule(key, time)]
       else => [:remove(key)]
     }
 
-    expect refusal_of(edit plan, batch) == model.apply(batch)
-    if round % 50 == 0 { expect_matches_model(plan, model, change) }
-  }
+    twins.apply(batch)
+    if round % 50 == 0 { twins.expect_match(change) }
+  })
 
   expect plan.size() > 200
-  expect_matches_model(reloaded(plan), model, 1)
 }
 
 // Settings here are mostly short and close to the level, so that many stretches build up and they
 // all matter. A few are long, and replace many at once.
 test "a long run with many stretches agrees with a plain list" {
   set_time_limit(120s)
-  limits = Limits { floor: -15, ceiling: 20 }
-  var plan = Plan<Int>.new(limits), rng = random.new(1)
-  var model = Model { limits, opening: 0, times: List.filled_by(50, day => day - 1) }
-  for round in 0..500 {
+  start = Twins.new(Limits { floor: -15, ceiling: 20 }, 0, List.filled_by(50, day => day - 1))
+  plan = long_run(start, 500, (edit twins, edit rng, round) => {
     var batch = List<Edit<Int>>()
     for _ in 0..=rng.below(4) {
       (key, day) = (rng.below(40), rng.below(48))
       last = min(day + rng.below(if rng.below(10) == 0 { 30 } else { 3 }), 47)
       batch.push(match rng.below(4) {
-        0 => :set_floor(day, last, plan.level_at(day) + 1 - rng.below(25))
-        1 => :set_ceiling(day, last, plan.level_at(day) - 1 + rng.below(25))
-        _ if plan.get(key) is none => :add(key, day, rng.below(9) - 4)
+        0 => :set_floor(day, last, twins.plan.level_at(day) + 1 - rng.below(25))
+        1 => :set_ceiling(day, last, twins.plan.level_at(day) - 1 + rng.below(25))
+        _ if twins.plan.get(key) is none => :add(key, day, rng.below(9) - 4)
         2 => :remove(key)
         else => :reschedule(key, day)
       })
     }
 
-    expect refusal_of(edit plan, batch) == model.apply(batch)
-    if round % 100 == 99 { expect_matches_model(plan, model, rng.below(13) - 6) }
-  }
+    twins.apply(batch)
+    if round % 100 == 99 { twins.expect_match(rng.below(13) - 6) }
+  })
 
   expect plan.size() > 15 and plan.limits_between(0, 47).size > 25
-  expect_matches_model(reloaded(plan), model, 1)
 }
 
 // The limits that it's made with are tight, and settings often loosen them, so that some closings
@@ -457,27 +478,26 @@ test "a long run with many stretches agrees with a plain list" {
 test "a plan that's closed every night agrees with a plain list" {
   set_time_limit(120s)
   limits = Limits { floor: -3, ceiling: 3 }
-  var plan = Plan<Int>.new(limits), rng = random.new(1), kept = 0
-  var model = Model { limits, opening: 0, times: List.filled_by(70, day => day - 4) }
-  for today in 0..50 {
+  start = Twins.new(limits, 0, List.filled_by(70, day => day - 4))
+  var kept = 0
+  _ = long_run(start, 50, (edit twins, edit rng, today) => {
     for _ in 0..20 {
       (key, day) = (rng.below(60), today - 3 + rng.below(12))
       step: Edit<Int> = match rng.below(4) {
         0 => :set_floor(day, day + rng.below(6), -rng.below(15))
         1 => :set_ceiling(day, day + rng.below(6), rng.below(15))
-        _ if plan.get(key) is none => :add(key, day, rng.below(9) - 4)
+        _ if twins.plan.get(key) is none => :add(key, day, rng.below(9) - 4)
         else => :reschedule(key, day)
       }
 
-      expect refusal_of(edit plan, [step]) == model.apply([step])
+      twins.apply([step])
     }
 
-    close_both(edit plan, edit model, today)
-    if plan.limits_at(least) != limits { kept += 1 }
-    expect reloaded(plan).save() == plan.save()
-    if today % 10 == 9 { expect_matches_model(plan, model, rng.below(13) - 6) }
-  }
+    twins.close_up_to(today)
+    if twins.plan.limits_at(least) != limits { kept += 1 }
+    expect reloaded(twins.plan).save() == twins.plan.save()
+    if today % 10 == 9 { twins.expect_match(rng.below(13) - 6) }
+  })
 
   expect 5 < kept < 45
-  expect_matches_model(reloaded(plan), model, 1)
 }
