@@ -260,6 +260,8 @@ pub fn Ledger.close_up_to(
   proof tree.bit_length_grows(@size(), most)
   closed = @take_entries(last)
   spec entries_cost = budget.listing + (old self).size() - @size()
+
+  // The work is added up a part at a time, counted in removals.
   prove visits() <= budget.removal * entries_cost * bit_length(most)
 
   spec floor_most = @size() + budget.steps_per_setting

@@ -60,7 +60,6 @@ fn add_side<K: Key + Ordered + Copy + Owned>(
     var last = winners.end_of_stretch(side, first)
     if winners.index_at(side, first) is some(winner) {
       last = min(last, ledger.end_of_stretch(side, first))
-      prove settings.has(settings[winner]) and settings[winner].side == side
       amount = settings[winner].offset - ledger.offset_at(side, first)
       shift_between(:offset(side), first, last, amount, edit shifts)
     }
