@@ -34,7 +34,7 @@ fn main() {
 For a longer example, run `stet run demo/main.stet`.
 
 ## Calls
-A time is any Int, in a unit of your choice. The level at a time is the opening level plus every change at or before it. A change lasts, so it only fits if the level stays within its limits then and at every later time. A range of times includes both ends, and for ever is until `Int.max_value()`.
+A time is any Int, in a unit of your choice. The level at a time is the opening level plus every change at or before it, so changes at the same time count together. A change lasts, so it only fits if the level stays within its limits then and at every later time. A range of times includes both ends, and for ever is until `Int.max_value()`.
 
 | Call | What it does |
 |-|-|
@@ -44,10 +44,10 @@ A time is any Int, in a unit of your choice. The level at a time is the opening 
 | `apply(edits)` | Makes a whole batch of those edits, or none of it. Only the plan that it leaves has to be within its limits. Where settings overlap, the later one wins. |
 | `check(edits)` | Fails as `apply` would, and changes nothing. |
 | `largest_withdrawal(time)`, `largest_deposit(time)` | Returns the most that a new entry could take out, or put in, at that time. |
-| `earliest_fit(change, from)` | Returns the first time, from `from` on, at which that change would be accepted, or none. |
+| `earliest_fit(change, from)` | Returns the first time, from `from` on, at which that change would be accepted, or none. A withdrawal is negative. |
 | `level_at(time)`, `limits_at(time)`, `get(key)`, `size()` | Reads the plan. |
 | `entries()`, `entries_between(from, to)` | Lists entries by time and then by key. |
-| `limits_between(from, to)` | Lists the limits in force over exactly that range, with a new `Stretch` wherever one changes. A backward range has none. |
+| `limits_between(from, to)` | Lists the limits in force over exactly that range, with a new `Stretch { first, last, floor, ceiling }` wherever one changes. A backward range has none. |
 | `close_up_to(time)` | Takes out the entries at or before that time, and returns them by time and then by key. |
 | `save()`, `Plan<K>.load(saved)` | Returns the whole plan as one value, and makes the same plan from it again. |
 
@@ -72,7 +72,7 @@ fn to_json(plan: Plan<Text>) -> Text { json.encode(plan.save()) }
 fn from_json(text: Str) -> Plan<Text> { Plan<Text>.load(json.decode<Saved<Text>>(text)) }
 ```
 
-You can also read or build a `Saved { limits, opening, entries, stretches }`. Its stretches have no `first` if they're from the first possible time, and no `last` if they're for ever. In JSON a change is written in quotes, and read with or without them. An altered value is refused as a batch would be, or fails with `BadOpening` if its `limits` have the floor above the ceiling.
+You can also read or build a `Saved { limits, opening, entries, stretches }`. Its `limits` are `plan.limits`. Each `SavedStretch` has no `first` if it's from the first possible time, and no `last` if it's for ever. In JSON a change is written in quotes, and read with or without them. An altered value is refused as a batch would be, or fails with `BadOpening` if its `limits` have the floor above the ceiling.
 
 **The JSON survives a browser, or another tool that keeps numbers as doubles, within two limits:**
 - Every number that you gave has to be within ±10^15, apart from the times of settings that are from the first possible time or for ever. A larger one, such as a time in nanoseconds or a ceiling of `Int.max_value()`, may come back rounded, or fail to be read.
@@ -81,7 +81,7 @@ You can also read or build a `Saved { limits, opening, entries, stretches }`. It
 If you saved a plan in four pieces, it still loads by `Plan<K>.new(limits, opening)` and one batch of its entries and stretches. But move to `save`: an opening level from before a closing silently gives wrong levels, and `new` refuses one that closing has taken outside the limits.
 
 ## Speed and servers
-An edit of an entry or a search takes O(log n) time for n entries and stretches (amortized for an edit), which is a few microseconds with a million of each. A batch, a listing, closing, saving and loading take that for each of their items, and a setting for each stretch that it covers.
+An edit of an entry or a search takes O(log n) time for n entries and stretches (amortized for an edit), which is a few microseconds with a million of each. A batch, a listing, closing, saving and loading take that for each of their items, and a setting for each stretch that it covers, however many entries it covers.
 
 **A copy of a plan takes O(n) time and memory,** and so does `save`. `shared_state` copies each row that it edits, so with a plan of 365,000 entries as a row, one addition took 25 ms. Keep the plan behind a lock instead, and edit it in place:
 
@@ -108,13 +108,13 @@ Serve inside `with Water = Reservoir { plan } { … }`, and have its methods ret
 ## What's proved
 These hold for every plan, time and amount:
 - The level is always the opening level plus the changes so far, and is within the limits in force.
-- An edit or a batch is refused exactly when it misuses a key, has backward times or would break a limit. The refusal is the one described above, and nothing changes. An accepted one does what you asked, and changes no other entry or limit.
-- The largest withdrawal or deposit is accepted, and one unit more is refused. A change is accepted at its earliest fit and later, and at no other time that was searched.
+- An edit or a batch is refused exactly when it misuses a key, has backward times or would break a limit. The refusal is the one described above, and nothing changes. An accepted one does what you asked, and changes no other entry or limit. An addition or a move can always be undone straight away.
+- The largest withdrawal or deposit is accepted, and one unit more is refused. Setting a floor never changes the largest deposit. A change is accepted at its earliest fit and later, and at no other time that was searched.
 - Reads and listings give exactly the entries, levels and limits that the plan has, in order.
 - Any plan can be closed up to any time, as described above. Each entry is handed back once or left as it was, and later times keep their levels, limits and answers to searches.
 - Loading what `save` returned gives the same plan. So do four pieces that were read at one moment, if `new` takes the opening level. An altered value is refused exactly when it repeats a key, has a backward stretch or backward `limits`, or breaks a limit.
 - No call panics, overflows or runs forever.
-- The plan's tree stays balanced. Searches and reads visit O(log n) of its nodes. Edits of entries, listings of a range and closing visit that many for each item.
+- The plan's tree stays balanced. Searches, `level_at` and `limits_at` visit O(log n) of its nodes. Edits of entries, listings of a range and closing visit that many, and as many again for each item that they handle.
 
 The proofs are checked with Text keys, and most with Int keys too. Your release proves some again for your type of key. They don't cover running out of memory or stack, so a program that says `must not panic` can't be released with this package, though one that says `must only panic explicitly` can.
 
